@@ -1,0 +1,139 @@
+// Works out what a column's heading says about it.
+import text_search
+import unicode
+import ./money { Currency }
+
+pub type Meaning =
+  | code
+  | description
+  | item  // "Product" may head either a code or a description.
+  | pack
+  | barcode
+  | currency
+  | cost            // It says that the buyer pays this: "Trade price".
+  | price           // It's a price, with nothing to suggest that it isn't hers: "Unit price".
+  | doubtful_price  // It's a price with a qualification: "List price" or "Cost inc VAT".
+  | retail
+  | other  // It's known to be none of these: "Weight".
+  | unknown
+
+pub data Heading {
+  meaning: Meaning,
+  is_plain: Bool,  // Every word of it is in the vocabulary.
+  currency: Currency?,
+  is_in_pence: Bool,
+}
+
+// Words are in lower case, with no accents. A word that might qualify a price, such as "list" or
+// "promo", must stay out of here, since it's being unknown that makes a price doubtful.
+table Kind | words: Str {
+  retail   | "retail rrp srp msrp mrp rsp pmp resale consumer recommended suggested uvp vk pvp pvc verkaufspreis adviesprijs"
+  cost     | "cost costs ek einkaufspreis nettopreis inkoopprijs"
+  trade    | "trade wholesale net nett netto buy buying purchase dealer achat inkoop"
+  price    | "price prices preis einzelpreis prix prijs precio prezzo £ € $ gbp eur usd chf"
+  untaxed  | "ex exc excl excluding ht zzgl"
+  tax      | "vat tax mwst tva btw"
+  topic    | "weight wt kg gewicht poids volume abv margin por % brand category group commodity date notes note comments origin moq delivery deposit"
+  barcode  | "barcode bar ean ean13 gtin upc"
+  name     | "description desc name title bezeichnung artikelbezeichnung designation libelle omschrijving"
+  code     | "code sku ref reference id plu pn artnr artikelnr artikelnummer"
+  pack     | "pack packsize packing case size outer uom ve vpe gebinde inhalt colisage conditionnement verpakking"
+  number   | "no nr num number #"
+  currency | "currency curr wahrung devise"
+  quantity | "stock qty quantity bestand"
+  item     | "item product article art part artikel produit"
+  filler   | "unit units each per your our new supplier the of in d de unitaire"
+  month    | "jan feb mar apr may jun jul aug sep sept oct nov dec january february march april june july august september october november december"
+}
+
+const vocabulary: Map<Text, Kind> = build_vocabulary()
+
+fn build_vocabulary() -> Map<Text, Kind> {
+  var kinds = Map<Text, Kind>()
+  for kind in Kind.all {
+    for word in kind.words.words() { kinds[word] = kind }
+  }
+
+  kinds
+}
+
+pub fn read(text: Str) -> Heading {
+  words = words_of(text)
+  kinds = words.filter_map(word => kind_of(word))
+  is_plain = kinds.size == words.size
+  Heading {
+    meaning: meaning_of(kinds, is_plain),
+    is_plain,
+    currency: words.filter_map(word => Currency.named(word)).first(),
+    is_in_pence: words.any(word => word is "pence" | "cent" | "cents") or words.last() == "p",
+  }
+}
+
+// Whether a note, such as "All prices are RRP", speaks of retail prices.
+pub fn mentions_retail(text: Str) -> Bool { words_of(text).any(word => kind_of(word) == :retail) }
+
+pub fn is_month(word: Str) -> Bool { kind_of(word) == :month }
+
+pub fn is_year(word: Str) -> Bool { word.to_u64() is some(year) and 2000 <= year <= 2099 }
+
+fn kind_of(word: Str) -> Kind? {
+  if is_year(word) { :filler } else { vocabulary.get(word) }
+}
+
+// The first rule that fits wins, so that "Pack price" is a price and "VAT code" isn't an item code.
+fn meaning_of(kinds: [Kind], is_plain: Bool) -> Meaning {
+  says_cost = kinds.has(:cost) or kinds.has(:trade)
+  if kinds.has(:retail) {
+    return if says_cost { :doubtful_price } else { :retail }
+  }
+
+  if kinds.has(:price) or kinds.has(:cost) or kinds.has(:untaxed) {
+    may_be_taxed = kinds.has(:tax) and not kinds.has(:untaxed)
+    is_qualified = not is_plain or may_be_taxed or kinds.has(:topic)
+    return if is_qualified { :doubtful_price } else if says_cost { :cost } else { :price }
+  }
+
+  if kinds.has(:topic) { return :other }
+  if kinds.has(:tax) {
+    return if is_plain and not says_cost { :other } else { :unknown }
+  }
+
+  if kinds.has(:barcode) { return :barcode }
+  if kinds.has(:currency) { return :currency }
+  if kinds.has(:name) { return :description }
+  if kinds.has(:code) { return :code }
+  if kinds.has(:pack) { return :pack }
+  if kinds.has(:number) { return :code }
+  if says_cost {
+    return if is_plain { :cost } else { :doubtful_price }
+  }
+
+  if kinds.has(:quantity) { return :other }
+  if kinds.has(:item) and is_plain { :item } else { :unknown }
+}
+
+// "UnitPrice(£)" is unit, price and £, and "R.R.P." is rrp.
+fn words_of(text: Str) -> List<Text> {
+  var spaced = "", previous = ' '
+  for char in text.chars {
+    if char is '£' | '€' | '$' | '%' | '#' {
+      spaced.add(" {char} ")
+    } else if unicode.is_letter(char) or char.is_digit() {
+      if unicode.is_upper(char) and unicode.is_lower(previous) { spaced.push(' ') }
+      spaced.push_char(char)
+    } else {
+      spaced.push(' ')
+    }
+
+    previous = char
+  }
+
+  var words = List<Text>(), follows_initial = false
+  for word in text_search.fold(spaced).words() {
+    is_initial = word.size == 1 and word[0].is_letter()
+    if is_initial and follows_initial { words[words.size - 1].add(word) } else { words.push(word) }
+    follows_initial = is_initial
+  }
+
+  words
+}
