@@ -1,0 +1,161 @@
+// Finds the table among a file's rows: its headings, its width, and which rows belong to it.
+import ./headings { Meaning }
+import ./money
+import ./rows { Row }
+
+pub type Role =
+  | body
+  | heading
+  | above_table
+  | empty
+  | note  // Only one cell is filled, as in a section's title.
+  | broken_quotes
+  | misshapen    // Its cells may have slid into the wrong columns.
+  | other_table  // It's under different headings, which may be in another order.
+
+pub data Layout {
+  headings: List<Text>,  // There's one for each column, which is blank if the file gives none.
+  has_known_headings: Bool,
+  roles: List<Role>,
+}
+
+// Returns none if no row has a number beside something else.
+pub fn find(rows: [Row]) -> Layout? {
+  claim if result is some(layout) { layout.roles.size == rows.size }
+
+  var is_heading = rows.map(row => looks_like_heading(row.cells))
+  if main_heading(rows, is_heading) is some(top) {
+    return Layout { ..below_heading(rows, is_heading, top), has_known_headings: true }
+  }
+
+  width = try usual_width(rows)
+  first = try rows.find_where(row => row.cells.size == width and is_priced(row.cells))
+  if first > 0 and could_be_heading(rows[first - 1].cells, width) {
+    is_heading[first - 1] = true
+    return below_heading(rows, is_heading, first - 1)
+  }
+
+  roles = assign_roles(rows, is_heading, first, [], width)
+  Layout { headings: List.filled(width, ""), has_known_headings: false, roles }
+}
+
+// Returns where the headings that have the most priced rows under them first appear.
+fn main_heading(rows: [Row], is_heading: [Bool]) -> Size? {
+  var first_seen = Map<List<Text>, Size>(), priced_rows = Map<Size, Int>(), current: Size? = none
+  for at, row in rows {
+    if is_heading[at] {
+      current = first_seen.get_or_insert(copy named_part(row.cells), at)
+    } else if current is some(top) and is_priced(row.cells) {
+      priced_rows.increment(top)
+    }
+  }
+
+  priced_rows.entry_list().min_by(entry => -entry.value)?.key
+}
+
+fn below_heading(rows: [Row], is_heading: [Bool], top: Size) -> Layout {
+  claim result.roles.size == rows.size
+
+  names = named_part(rows[top].cells)
+  any_width = assign_roles(rows, is_heading, top, names, none)
+  body = range_of(rows).filter(at => any_width[at] is :body).map(at => rows[at])
+  width = table_width(rows[top].cells, body)
+
+  var padded = copy names
+  padded.grow_to(width, "")
+  roles = assign_roles(rows, is_heading, top, names, width)
+  Layout { headings: padded, has_known_headings: false, roles }
+}
+
+fn range_of(rows: [Row]) -> List<Size> { List.filled_by(rows.size, at => at) }
+
+// The headings set the width, unless they differ from the rows just by separators at the end.
+fn table_width(heading: [Text], body: [Row]) -> Size {
+  usual = usual_width(body) else return heading.size
+  only_adds_blanks = usual <= heading.size
+    or body.all(row => row.cells.size != usual or named_part(row.cells).size <= heading.size)
+  if usual >= named_part(heading).size and only_adds_blanks { usual } else { heading.size }
+}
+
+// A tie goes to the narrower, since a stray separator is likelier than a lost one.
+fn usual_width(rows: [Row]) -> Size? {
+  var counts = Map<Size, Int>()
+  for row in rows {
+    if is_priced(row.cells) { counts.increment(row.cells.size) }
+  }
+
+  counts.entry_list().min_by(entry => (-entry.value, entry.key))?.key
+}
+
+fn assign_roles(
+  rows: [Row],
+  is_heading: [Bool],
+  top: Size,
+  names: [Text],
+  width: Size?,
+) -> List<Role> {
+  claim result.size == rows.size
+
+  var roles = List<Role>(), is_in_table = true
+  for at, row in rows {
+    if at >= top and is_heading[at] { is_in_table = named_part(row.cells) == names }
+    roles.push(
+      if at < top {
+        :above_table
+      } else if is_heading[at] {
+        :heading
+      } else if not is_in_table {
+        :other_table
+      } else {
+        role_in_table(row.cells, width)
+      }
+    )
+  }
+
+  roles
+}
+
+fn role_in_table(cells: [Text], width: Size?) -> Role {
+  if cells.is_empty() { return :broken_quotes }
+  match filled_count(cells) {
+    0 => :empty
+    1 => :note
+    else => if width is none or width == cells.size { :body } else { :misshapen }
+  }
+}
+
+// A row of items may have a word such as "case" or "GBP" in it, so the more that a row looks like
+// one, the more headings it needs.
+fn looks_like_heading(cells: [Text]) -> Bool {
+  readings = cells.filter_map(cell => money.read_price(cell)?.reading)
+  if filled_count(cells) < 2 or readings.any(reading => reading is not :whole(_)) { return false }
+
+  var meanings = Set<Meaning>()
+  for cell in cells {
+    heading = headings.read(cell)
+    is_currency = money.Currency.named(cell) is not none
+    if heading.is_plain and heading.meaning != :unknown and not is_currency {
+      meanings.add(heading.meaning)
+    }
+  }
+
+  if not readings.is_empty() { return meanings.size >= 3 }
+  meanings.size >= 2 or meanings.any(meaning => meaning is :cost | :price | :retail)
+}
+
+// For headings in words that aren't known.
+fn could_be_heading(cells: [Text], width: Size) -> Bool {
+  cells.size == width and filled_count(cells) * 2 > width and not is_priced(cells)
+}
+
+fn is_priced(cells: [Text]) -> Bool {
+  filled_count(cells) >= 2 and cells.any(cell => money.read_price(cell) is not none)
+}
+
+fn filled_count(cells: [Text]) -> Int { cells.count(cell => not cell.is_empty()) }
+
+// Leaves out the blank cells at the end.
+fn named_part(cells: [Text]) -> [Text] {
+  last = cells.find_last_where(cell => not cell.is_empty()) else return []
+  cells[..=last]
+}
