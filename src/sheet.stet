@@ -1,0 +1,83 @@
+// Reads a file as a table. Python's Sniffer proposes a dialect, and the shapes of the rows decide.
+import ./layout { Layout, Role }
+import ./lines
+import ./python_csv { Dialect, PythonCsv }
+import ./rows { Row }
+
+// A comma is last so that it loses a tie, since it may be a decimal comma.
+const separators = ["\t", ";", "|", "~", ":", ","]
+
+pub data NoTable {}
+
+pub type Sheet {
+  pub readonly lines: List<Text>,
+  pub readonly dialect: Dialect,
+  pub readonly rows: List<Row>,
+  pub readonly layout: Layout,
+}
+  // Each line that isn't blank is in exactly one row, and each row has a role.
+  claim rows.covers(@rows, @lines)
+  claim @layout.roles.size == @rows.size
+
+pub fn read(file: [u8]) -> Sheet {
+  all_lines = lines.decode(file)
+  guess = sniff(all_lines)
+  var best = if guess is some(dialect) { read_as(all_lines, dialect) } else { none }
+  if best is some(sheet) and sheet.is_consistent() { return sheet }
+
+  for dialect in alternatives(all_lines) {
+    if dialect == guess { continue }
+    sheet = read_as(all_lines, dialect) else continue
+    if best is not some(leader) or sheet.quality() > leader.quality() { best = sheet }
+  }
+
+  best else fail NoTable {}
+}
+
+// The rows that are items, and have a cell for each column.
+pub fn Sheet.body(self) -> List<List<Text>> {
+  var body = List<List<Text>>()
+  for at, row in @rows {
+    if @layout.roles[at] is :body { body.push(row.cells) }
+  }
+
+  body
+}
+
+// A guess only saves work, so a Sniffer that runs out of time has just made none.
+fn sniff(all_lines: [Text]) -> Dialect? {
+  :ok(guess) = PythonCsv.sniff(all_lines, separators.join("")) else return none
+  guess
+}
+
+fn read_as(all_lines: [Text], dialect: Dialect) -> Sheet? {
+  split_rows = rows.split(all_lines, dialect)
+  found = try layout.find(split_rows)
+  Sheet { lines: all_lines, dialect, rows: split_rows, layout: found }
+}
+
+fn alternatives(all_lines: [Text]) -> List<Dialect> {
+  var dialects = List<Dialect>()
+  for separator in separators {
+    if not all_lines.any(line => line.contains(separator)) { continue }
+    dialects.push(Dialect { separator, quote: "\"" })
+    if all_lines.any(line => line.starts_with("'") or line.contains("{separator}'")) {
+      dialects.push(Dialect { separator, quote: "'" })
+    }
+  }
+
+  dialects
+}
+
+// Equal widths aren't enough without known headings: every row of "A1;Beans;4,50" has one comma.
+fn Sheet.is_consistent(self) -> Bool {
+  @layout.has_known_headings
+    and @layout.roles.has(:body)
+    and not @layout.roles.any(role => role is :misshapen | :broken_quotes | :note)
+}
+
+// Known headings count most, and then the number of cells that are in well-shaped rows.
+fn Sheet.quality(self) -> (Bool, Int, Bool) {
+  placed_cells = @layout.roles.count(role => role is :body) * @layout.headings.size
+  (@layout.has_known_headings, placed_cells, @dialect.separator != ",")
+}
