@@ -1,0 +1,124 @@
+// Describes each column by its heading and contents, and scores it for each field.
+import unicode
+import ./headings { Heading, Meaning }
+import ./money { Amount }
+
+pub table Field | label: Str    | is_required: Bool {
+  code          | "item code"   | true
+  description   | "description" | false
+  pack          | "pack size"   | false
+  cost          | "cost"        | true
+  currency      | "currency"    | false
+  barcode       | "barcode"     | false
+}
+
+// What a cell that isn't blank looks like.
+pub type Look = money | small_number | number | barcode | pack | currency | code | words
+
+pub data Column {
+  title: Text,
+  heading: Heading,
+  looks: List<Look>,  // There's one for each cell that isn't blank.
+  distinct_count: Size,
+  has_digits: Bool,
+  samples: List<Text>,
+  typical_price: Amount?,  // The median of the prices that have decimals.
+}
+
+// Up to 60 points are for the heading, and up to 40 for the contents.
+pub type Score = Int where 0 <= it <= 100
+
+const sample_count = 3
+
+const pack_words =
+  "x g gm kg mg ml cl l lt ltr oz lb m cm mm pc pcs pk pack packs of case cs box each ea st stk doz"
+
+pub fn describe(title: Str, cells: [Text]) -> Column {
+  filled = cells.filter(cell => not cell.is_empty())
+  distinct = Set.of(filled).keys()
+  prices = filled.filter_map(cell => decimal_price(cell)).sorted()
+  Column {
+    title,
+    heading: headings.read(title),
+    looks: filled.map(cell => look_of(cell)),
+    distinct_count: distinct.size,
+    has_digits: filled.any(cell => has_digit(cell)),
+    samples: distinct.first_items(sample_count),
+    typical_price: prices.get(prices.size / 2),
+  }
+}
+
+pub fn describe_all(titles: [Text], body: [List<Text>]) -> List<Column> {
+  List.filled_by(titles.size, at => describe(titles[at], body.map(cells => cells[at])))
+}
+
+// A column whose heading means something else scores nothing, whatever is in it.
+pub fn Column.score(self, field: Field) -> Score {
+  for_heading = heading_points(field, @heading.meaning) else return 0
+  for_heading + @contents_points(field)
+}
+
+table heading_points(field: Field, meaning: Meaning) -> Int? {
+  :code                 | :code           => 60
+  :description          | :description    => 60
+  :code or :description | :item           => 30
+  :pack                 | :pack           => 60
+  :cost                 | :cost           => 60
+  :cost                 | :price          => 50
+  :cost                 | :doubtful_price => 30
+  :currency             | :currency       => 60
+  :barcode              | :barcode        => 60
+  _                     | :unknown        => 0
+  _                     | _               => none
+}
+
+table look_points(field: Field, look: Look) -> Int {
+  :code        | :code or :number          => 40
+  :code        | :small_number or :barcode => 20
+  :description | :words                    => 40
+  :pack        | :pack                     => 40
+  :pack        | :small_number             => 30
+  :cost        | :money                    => 40
+  :cost        | :small_number or :number  => 20
+  :currency    | :currency                 => 40
+  :barcode     | :barcode                  => 40
+  _            | _                         => 0
+}
+
+// The average of its cells' points. Codes and descriptions earn less the more that they repeat.
+fn Column.contents_points(self, field: Field) -> Int {
+  if @looks.is_empty() { return 0 }
+  average = @looks.sum(look => look_points(field, look)) / @looks.size
+  if field is :code | :description { average * @distinct_count / @looks.size } else { average }
+}
+
+fn look_of(cell: Str) -> Look {
+  if cell.bytes.all(byte => byte.is_digit()) {
+    if cell.size is 8 | 12..=14 { return :barcode }
+    return if cell.size <= 3 and not cell.starts_with("0") { :small_number } else { :number }
+  }
+
+  if money.read_price(cell) is not none { return :money }
+  if money.Currency.named(cell) is not none { return :currency }
+  if is_pack(cell) { return :pack }
+  if has_digit(cell) and not cell.has(' ') { :code } else { :words }
+}
+
+// Such as "12 x 400g", "case of 6" or "each". "X100" and "M-12" are codes.
+fn is_pack(cell: Str) -> Bool {
+  lower = cell.lower_ascii().replace("×", "x")
+  words = unicode
+    .split_where(lower, char => not unicode.is_letter(char))
+    .filter(word => not word.is_empty())
+  first = words.first() else return false
+  (lower[0].is_digit() or first.size > 3) and words.all(word => pack_words.words().has(word))
+}
+
+fn has_digit(cell: Str) -> Bool { cell.bytes.any(byte => byte.is_digit()) }
+
+fn decimal_price(cell: Str) -> Amount? {
+  match (try money.read_price(cell)).reading {
+    :decimal(amount, _) | :either(_, amount, _) => amount
+    :whole(_) => none
+  }
+}
