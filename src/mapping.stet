@@ -1,0 +1,150 @@
+// Decides which column is which, or what to ask the buyer.
+import ./assignment { Gain, Pick }
+import ./columns { Column, Field }
+
+// A column has to score more than this to be given to a field.
+const pass_mark = 20
+
+// A pairing is too close to call if an assignment without it is fewer points behind than this.
+const min_lead = 15
+
+pub data Mapping {
+  code: Size,
+  cost: Size,
+  description: Size? = none,
+  pack: Size? = none,
+  currency: Size? = none,
+  barcode: Size? = none,
+}
+
+pub type Cause = several | unclear | missing | retail_note
+
+// `candidates` has the likeliest column first.
+pub data Doubt { field: Field, cause: Cause, candidates: List<Size> }
+
+pub type Verdict = settled(Mapping) | in_doubt(List<Doubt>)
+
+type Decision = use(Size?) | ask(Cause)
+
+// A column that a buyer would take for some price other than the retail one.
+spec fn shows_a_price(column: Column) -> Bool {
+  match column.heading.meaning {
+    :cost => true
+    :price | :doubtful_price => column.has_digits
+    :unknown | :pack | :item => {
+      column.looks.has(:money)
+        and column.looks.count(look => look is :money) * 4 >= column.looks.size
+    }
+    :code | :description | :barcode | :currency | :retail | :other => false
+  }
+}
+
+// `has_retail_note` says that something outside the table, such as its title, speaks of retail.
+pub fn decide(all: [Column], has_retail_note: Bool) -> Verdict {
+  // **If two columns could both be the cost, the buyer is asked.**
+  claim if result is :settled(mapping) {
+    every at in 0..all.size { at == mapping.cost or not shows_a_price(all[at]) }
+  }
+
+  // **The retail price isn't imported,** and nor is any price that isn't plainly headed as hers.
+  claim if result is :settled(mapping) {
+    mapping.cost < all.size and all[mapping.cost].heading.meaning is :cost | :price
+  }
+
+  picks = assignment.solve(Field.all.map(field => gains_for(field, all)))
+  cost = decide_cost(all, picks[Int(Field.cost)], has_retail_note)
+  decisions = Field.all.map(field => {
+    if field is :cost { cost } else { decide_other(field, all, picks[Int(field)]) }
+  })
+
+  var doubts = List<Doubt>()
+  for field in Field.all {
+    if decisions[Int(field)] is :ask(cause) {
+      doubts.push(Doubt { field, cause, candidates: candidates(field, all) })
+    }
+  }
+
+  if not doubts.is_empty() { return :in_doubt(doubts) }
+  :settled(Mapping {
+    code: decisions[Int(Field.code)].column() else panic("a missing code is a doubt"),
+    cost: cost.column() else panic("a missing cost is a doubt"),
+    description: decisions[Int(Field.description)].column(),
+    pack: decisions[Int(Field.pack)].column(),
+    currency: decisions[Int(Field.currency)].column(),
+    barcode: decisions[Int(Field.barcode)].column(),
+  })
+}
+
+fn Decision.column(self) -> Size? {
+  if self is :use(column) { column } else { none }
+}
+
+// No lead is enough for the cost. Any rival at all is too close, however badly it scores.
+fn decide_cost(all: [Column], pick: Pick?, has_retail_note: Bool) -> Decision {
+  claim if result is :use(some(cost)) {
+    cost < all.size
+      and all[cost].heading.meaning is :cost | :price
+      and every at in 0..all.size { at == cost or not shows_a_price(all[at]) }
+  }
+
+  first = all.find_where(column => could_be_cost(column, all)) else return :ask(:missing)
+  if all.find_last_where(column => could_be_cost(column, all)) != first { return :ask(:several) }
+  if pick?.column != first or all[first].heading.meaning is not :cost | :price {
+    return :ask(:unclear)
+  }
+
+  // A note about retail prices is explained if they have a column of their own.
+  if has_retail_note and not all.any(column => column.heading.meaning is :retail) {
+    return :ask(:retail_note)
+  }
+
+  :use(first)
+}
+
+fn decide_other(field: Field, all: [Column], pick: Pick?) -> Decision {
+  chosen = pick else return if field.is_required { :ask(:missing) } else { :use(none) }
+  if chosen.lead >= min_lead { return :use(chosen.column) }
+  :ask(if candidates(field, all).size > 1 { :several } else { :unclear })
+}
+
+// "Case" and "Item" can head a price too. Whole numbers under an unknown heading are taken for
+// counts, unless the file has no prices with decimals.
+fn could_be_cost(column: Column, all: [Column]) -> Bool {
+  numbers = column.looks.count(look => look is :money | :small_number | :number)
+  is_numeric = numbers > 0 and numbers * 4 >= column.looks.size
+  match column.heading.meaning {
+    :cost => true
+    :price | :doubtful_price => column.has_digits
+    :pack | :item => is_numeric and column.looks.has(:money)
+    :unknown => is_numeric and (column.looks.has(:money) or not has_decimal_prices(all))
+    :code | :description | :barcode | :currency | :retail | :other => false
+  }
+}
+
+fn has_decimal_prices(all: [Column]) -> Bool {
+  all.any(
+    column => column.looks.has(:money) and column.heading.meaning is :cost | :price | :unknown
+  )
+}
+
+// The columns that the buyer is offered for a field, with the likeliest first.
+pub fn candidates(field: Field, all: [Column]) -> List<Size> {
+  var found = List<Size>()
+  for at, column in all {
+    is_candidate = if field is :cost {
+      could_be_cost(column, all)
+    } else {
+      column.score(field) > pass_mark
+    }
+
+    if is_candidate { found.push(at) }
+  }
+
+  found.sorted_by(at => -all[at].score(field))
+}
+
+fn gains_for(field: Field, all: [Column]) -> List<Gain> {
+  var gains = List.filled(all.size, Gain(0))
+  for at in candidates(field, all) { gains[at] = max(all[at].score(field) - pass_mark, 0) }
+  gains
+}

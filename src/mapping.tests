@@ -1,0 +1,57 @@
+// The first line has the headings.
+fn columns_of(lines: [Str]) -> List<Column> {
+  cells = lines.map(line => line.split(';').map(cell => Text(cell)))
+  columns.describe_all(cells[0], cells[1..])
+}
+
+fn verdict_on(lines: [Str], has_retail_note: Bool = false) -> Verdict {
+  decide(columns_of(lines), has_retail_note)
+}
+
+fn asks(field: Field, cause: Cause, take candidates: List<Size>) -> Verdict {
+  :in_doubt([Doubt { field, cause, candidates }])
+}
+
+test "clear headings need no questions" {
+  lines = ["RRP;EAN;Trade;Case;Name;SKU;Weight", "0.99;5012345678900;8.40;12;Beans;A1;4.8"]
+  expect verdict_on(lines)
+    == :settled(Mapping { code: 5, cost: 2, description: 4, pack: 3, barcode: 1 })
+}
+
+test "contents settle what the headings leave open" {
+  expect verdict_on(["Item;Product;Koko;Price", "Baked beans;A1;12x400g;8.40"])
+    == :settled(Mapping { code: 1, cost: 3, description: 0, pack: 2 })
+}
+
+test "any second price is asked about, unless it's plainly retail" {
+  rival = each("Price", "List price", "Case cost", "Promo", "Inc VAT", "Case", "")
+  expect verdict_on(["Code;{rival};Cost", "A1;6.00;4.50"]) is :in_doubt(doubts)
+    and doubts.any(doubt => doubt.field is :cost and doubt.cause is :several)
+}
+
+test "a cost that can't be read doesn't leave the other price to win" {
+  expect verdict_on(["Code;Price;Cost", "A1;6.00;{each("", "4.50/cs")}"]) is :in_doubt([doubt])
+    and doubt.cause is :several
+}
+
+test "whole numbers are rivals only where prices are whole" {
+  expect verdict_on(["Code;Cost;Bay", "A1;4.50;1200", "A2;3.00;1200"]) is :settled(_)
+  expect verdict_on(["Code;Price;Yours", "A1;1500;1200", "A2;1600;1200"])
+    == asks(:cost, :several, [1, 2])
+}
+
+test "a lone price is asked about if it may not be hers" {
+  expect verdict_on(["Code;{each("List price", "")}", "A1;4.50"]) == asks(:cost, :unclear, [1])
+  expect verdict_on(["Code;RRP", "A1;4.50"]) == asks(:cost, :missing, [])
+}
+
+test "a note about retail prices is asked about, unless they have a column" {
+  expect verdict_on(["Code;Price", "A1;4.50"], true) == asks(:cost, :retail_note, [1])
+  expect verdict_on(["Code;Price;RRP", "A1;4.50;6.00"], true) is :settled(_)
+}
+
+test "other fields are asked about when it's close" {
+  expect verdict_on(["Ref;SKU;Cost", "A1;B1;4.50"]) == asks(:code, :several, [0, 1])
+  expect verdict_on(["SKU;Aisle;Cost", "A1;12;4.50"]) == asks(:pack, :unclear, [1])
+  expect verdict_on(["Name;Cost", "Beans;4.50"]) == asks(:code, :missing, [])
+}
