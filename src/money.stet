@@ -20,7 +20,7 @@ pub table Currency | code: Str | symbol: Str {
   pound            | "GBP"     | "£"
   euro             | "EUR"     | "€"
   dollar           | "$"       | "$"
-  us_dollar        | "USD"     | "US$"
+  us_dollar        | "USD"     | "$"
   franc            | "CHF"     | "CHF"
 }
 

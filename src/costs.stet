@@ -1,0 +1,113 @@
+// Reads a row's cost, and holds it back if a comma or a point may have changed its size.
+import ./columns { Column }
+import ./money { Amount, Currency, Mark }
+
+// A bare number this many times the typical cost may be 4,50 with its comma lost.
+const suspicious_ratio = 20
+
+pub table Problem | message: Str {
+  blank           | "there's no cost"
+  unreadable      | "the cost isn't a plain price"
+  zero            | "the cost is zero"
+  in_pence        | "the cost is headed as pence or cents, which aren't converted"
+  needs_mark      | "waiting for your answer on the decimal mark"
+  mixed_marks     | "the cost can be read in two ways, and the file uses both decimal marks"
+  split           | "the cost may be half of a number that was split at its decimal comma"
+  lost_mark       | "the cost is a whole number far above the rest, and may have lost its decimal mark"
+  two_currencies  | "the cost and its heading give different currencies"
+}
+
+pub data Cost { amount: Amount, currency: Currency? }
+
+// What a file shows about its costs as a whole.
+pub type Reader {
+  pub readonly at: Size,
+  column: Column,
+  is_comma_separated: Bool,
+  known_mark: Mark?,
+  has_mixed_marks: Bool,
+  mostly_has_decimals: Bool,
+}
+
+// `stated_mark` is the buyer's word for this supplier. It's ignored if the file contradicts it.
+pub fn Reader.new(
+  body: [List<Text>],
+  at: Size,
+  column: Column,
+  separator: Str,
+  stated_mark: Mark?,
+) -> Reader {
+  claim result.at == at
+
+  marks = body.filter_map(cells => shown_mark(cells[at]))
+  Reader {
+    at,
+    column,
+    is_comma_separated: separator == ",",
+    known_mark: if marks.all(mark => mark == stated_mark) { stated_mark } else { none },
+    has_mixed_marks: marks.has(:point) and marks.has(:comma),
+    mostly_has_decimals: marks.size * 2 > body.size,
+  }
+}
+
+pub fn Reader.read(self, cells: [Text]) -> Cost fails Problem {
+  claim if succeeds {
+    @at < cells.size
+      and result.amount > 0
+      and money.respects_decimal_comma(cells[@at], result.amount)
+  }
+
+  cell = cells[@at]
+  if cell.is_empty() { fail Problem.blank }
+  price = money.read_price(cell) else fail Problem.unreadable
+  if @column.heading.is_in_pence { fail Problem.in_pence }
+
+  amount = money.read_amount(cell, @known_mark) else fail @unknown_mark()
+  if @is_comma_separated and may_be_split(cells, @at) and @known_mark != :point {
+    fail if @known_mark is none { @unknown_mark() } else { Problem.split }
+  }
+
+  if amount <= 0 { fail Problem.zero }
+  if @may_have_lost_mark(cell, amount) { fail Problem.lost_mark }
+  Cost { amount, currency: agreed_currency(price.currency, @column.heading.currency) }
+}
+
+fn Reader.unknown_mark(self) -> Problem {
+  if @has_mixed_marks { :mixed_marks } else { :needs_mark }
+}
+
+fn Reader.may_have_lost_mark(self, cell: Str, amount: Amount) -> Bool {
+  typical = @column.typical_price else return false
+  @mostly_has_decimals
+    and amount >= 100
+    and not cell.has('.')
+    and not cell.has(',')
+    and amount.div(suspicious_ratio, :down) >= typical
+}
+
+fn shown_mark(cell: Str) -> Mark? {
+  if (try money.read_price(cell)).reading is :decimal(_, mark) { mark } else { none }
+}
+
+// An unquoted 12,50 becomes the cells 12 and 50. The row is then usually too wide, but not if it
+// also lacks a cell, or if the file has no headings to measure it by.
+fn may_be_split(cells: [Text], at: Size) -> Bool {
+  (at > 0 and join_as_decimal(cells[at - 1], cells[at]))
+    or (at + 1 < cells.size and join_as_decimal(cells[at], cells[at + 1]))
+}
+
+fn join_as_decimal(left: Str, right: Str) -> Bool {
+  decimals = right.bytes.count(byte => byte.is_digit())
+  not left.is_empty()
+    and 1 <= decimals <= 4
+    and not right.has('.')
+    and money.read_price("{left},{right}") is not none
+}
+
+fn agreed_currency(in_cell: Currency?, in_heading: Currency?) -> Currency? {
+  if in_cell is some(first) and in_heading is some(second) and first.symbol != second.symbol {
+    fail Problem.two_currencies
+  }
+
+  in_heading else in_cell
+}
