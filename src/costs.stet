@@ -14,7 +14,7 @@ pub table Problem | message: Str {
   mixed_marks     | "the cost can be read in two ways, and the file uses both decimal marks"
   split           | "the cost may be half of a number that was split at its decimal comma"
   lost_mark       | "the cost is a whole number far above the rest, and may have lost its decimal mark"
-  two_currencies  | "the cost and its heading give different currencies"
+  two_currencies  | "the cost is given in two different currencies"
 }
 
 pub data Cost { amount: Amount, currency: Currency? }

@@ -3,15 +3,17 @@ import ./headings { Meaning }
 import ./money
 import ./rows { Row }
 
-pub type Role =
-  | body
-  | heading
-  | above_table
-  | empty
-  | note  // Only one cell is filled, as in a section's title.
-  | broken_quotes
-  | misshapen    // Its cells may have slid into the wrong columns.
-  | other_table  // It's under different headings, which may be in another order.
+pub type Role = body | left_out(Stray)
+
+pub table Stray | message: Str {
+  heading       | "it's a row of headings"
+  above_table   | "it's above the table"
+  empty         | "every cell is empty"
+  note          | "only one cell is filled, as in a note or a title"
+  broken_quotes | "it has a stray quote mark, so its cells can't be told apart"
+  misshapen     | "it has too many or too few cells, so they may be in the wrong columns"
+  other_table   | "it's in a second table, with different headings"
+}
 
 pub data Layout {
   headings: List<Text>,  // There's one for each column, which is blank if the file gives none.
@@ -101,11 +103,11 @@ fn assign_roles(
     if at >= top and is_heading[at] { is_in_table = named_part(row.cells) == names }
     roles.push(
       if at < top {
-        :above_table
+        :left_out(:above_table)
       } else if is_heading[at] {
-        :heading
+        :left_out(:heading)
       } else if not is_in_table {
-        :other_table
+        :left_out(:other_table)
       } else {
         role_in_table(row.cells, width)
       }
@@ -116,11 +118,11 @@ fn assign_roles(
 }
 
 fn role_in_table(cells: [Text], width: Size?) -> Role {
-  if cells.is_empty() { return :broken_quotes }
+  if cells.is_empty() { return :left_out(:broken_quotes) }
   match filled_count(cells) {
-    0 => :empty
-    1 => :note
-    else => if width is none or width == cells.size { :body } else { :misshapen }
+    0 => :left_out(:empty)
+    1 => :left_out(:note)
+    else => if width is none or width == cells.size { :body } else { :left_out(:misshapen) }
   }
 }
 

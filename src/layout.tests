@@ -7,14 +7,26 @@ fn layout_of(lines: [Str]) -> Layout? {
   find(rows)
 }
 
-fn roles_of(lines: [Str]) -> List<Role>? { layout_of(lines)?.roles }
+fn roles_of(lines: [Str]) -> List<Text>? {
+  (try layout_of(lines)).roles.map(role => if role is :left_out(stray) {
+    Text(stray.name)
+  } else {
+    "body"
+  })
+}
 
 test "notes above the table aren't its headings" {
   lines = ["Acme price list;;", "Account;12345;", "Ref;Date", "Code;Name;Cost", "A1;Beans;4.50"]
   expect layout_of(lines) == Layout {
     headings: ["Code", "Name", "Cost"],
     has_known_headings: true,
-    roles: [:above_table, :above_table, :above_table, :heading, :body],
+    roles: [
+      :left_out(:above_table),
+      :left_out(:above_table),
+      :left_out(:above_table),
+      :left_out(:heading),
+      :body,
+    ],
   }
 }
 
@@ -23,34 +35,38 @@ test "titles, repeated headings and rows of the wrong width aren't items" {
     "Code;Name;Cost", "DAIRY;;", "A;Milk;1", ";;", "Code;Name;Cost;", "B;2", "C;x;y;3", "D;Tea;POA",
   ]
   expect roles_of(lines)
-    == [:heading, :note, :body, :empty, :heading, :misshapen, :misshapen, :body]
+    == ["heading", "note", "body", "empty", "heading", "misshapen", "misshapen", "body"]
 }
 
 test "rows under other headings are kept out until the first ones return" {
   lines = ["Code;Cost;RRP", "A;1;2", "Code;RRP;Cost", "B;4;3", "Code;Cost;RRP", "C;5;6"]
-  expect roles_of(lines) == [:heading, :body, :heading, :other_table, :heading, :body]
+  expect roles_of(lines) == ["heading", "body", "heading", "other_table", "heading", "body"]
 }
 
 test "an item with words from the headings is still an item" {
   expect roles_of(["Code;Pack;Currency;Cost", "A;case;GBP;12", "B;case;GBP;POA"])
-    == [:heading, :body, :body]
+    == ["heading", "body", "body"]
 }
 
 test "a separator at the end of the headings, or of every row, doesn't matter" {
-  expect roles_of(["Code;Cost;", "A;1.5", "B;2.5", "C;3;5"]) == [:heading, :body, :body, :misshapen]
-  expect roles_of(["Code;Cost", "A;1.5;", "B;2.5;"]) == [:heading, :body, :body]
+  expect roles_of(["Code;Cost;", "A;1.5", "B;2.5", "C;3;5"])
+    == ["heading", "body", "body", "misshapen"]
+  expect roles_of(["Code;Cost", "A;1.5;", "B;2.5;"]) == ["heading", "body", "body"]
 }
 
 test "rows that are wider than the headings don't fit, however many there are" {
   expect roles_of(["Code;Cost", "A;1;50", "B;2;50", "C;3"])
-    == [:heading, :misshapen, :misshapen, :body]
-  expect roles_of(["Code;Cost;Notes", "A;1.5;", "B;x;2.5;"]) == [:heading, :body, :misshapen]
+    == ["heading", "misshapen", "misshapen", "body"]
+  expect roles_of(["Code;Cost;Notes", "A;1.5;", "B;x;2.5;"]) == ["heading", "body", "misshapen"]
 }
 
 test "headings may be unknown or missing" {
   expect layout_of(["Hinnasto", "Koodi;Hinta", "A;1,50"])?.headings == ["Koodi", "Hinta"]
-  expect layout_of(["Hinnasto", "A;1,50"])
-    == Layout { headings: ["", ""], has_known_headings: false, roles: [:above_table, :body] }
+  expect layout_of(["Hinnasto", "A;1,50"]) == Layout {
+    headings: ["", ""],
+    has_known_headings: false,
+    roles: [:left_out(:above_table), :body],
+  }
 }
 
 test "a letter has no table" { expect layout_of(["Dear buyer;", "Code;Cost", "12"]) is none }

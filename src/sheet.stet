@@ -1,5 +1,5 @@
 // Reads a file as a table. Python's Sniffer proposes a dialect, and the shapes of the rows decide.
-import ./layout { Layout, Role }
+import ./layout { Layout }
 import ./lines
 import ./python_csv { Dialect, PythonCsv }
 import ./rows { Row }
@@ -73,7 +73,7 @@ fn alternatives(all_lines: [Text]) -> List<Dialect> {
 fn Sheet.is_consistent(self) -> Bool {
   @layout.has_known_headings
     and @layout.roles.has(:body)
-    and not @layout.roles.any(role => role is :misshapen | :broken_quotes | :note)
+    and not @layout.roles.any(role => role is :left_out(:misshapen | :broken_quotes | :note))
 }
 
 // Known headings count most, and then the number of cells that are in well-shaped rows.

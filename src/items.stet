@@ -1,0 +1,120 @@
+// Gives every row of a sheet its fate: it's an item, or it's set aside for a reason.
+import ./columns { Column }
+import ./costs { Problem, Reader }
+import ./layout { Stray }
+import ./mapping { Mapping }
+import ./money { Amount, Currency, Mark }
+import ./sheet { Sheet }
+
+pub data Item {
+  code: Text,
+  description: Text,
+  pack: Text,
+  barcode: Text,
+  cost: Amount,
+  currency: Text,
+}
+
+pub type Reason =
+  | layout(Stray)
+  | waiting_for_columns
+  | no_code
+  | rounded_code
+  | total
+  | cost(Problem)
+
+pub type Fate = imported(Item) | set_aside(Reason)
+
+pub fn Reason.message(self) -> Text {
+  match self {
+    :layout(stray) => stray.message
+    :waiting_for_columns => "waiting for your answer on which column is which"
+    :no_code => "there's no item code"
+    :rounded_code => "a spreadsheet has rounded the item code"
+    :total => "it's a total"
+    :cost(problem) => problem.message
+  }
+}
+
+// Whether the row is sure not to be an item, so that the buyer needn't look at it.
+pub fn Reason.is_harmless(self) -> Bool { self is :layout(:heading | :empty) }
+
+pub fn read_all(sheet: Sheet, all: [Column], mapping: Mapping, stated_mark: Mark?) -> List<Fate> {
+  // **Every row has a fate,** and an item's cost is from its own row, with any decimal comma kept.
+  claim result.size == sheet.rows.size
+  claim every at in 0..result.size {
+    if result[at] is :imported(item) {
+      sheet.layout.roles[at] is :body
+        and item.cost > 0
+        and mapping.cost < sheet.rows[at].cells.size
+        and money.respects_decimal_comma(sheet.rows[at].cells[mapping.cost], item.cost)
+    }
+  }
+
+  separator = sheet.dialect.separator
+  reader = Reader.new(sheet.body(), mapping.cost, all[mapping.cost], separator, stated_mark)
+  List.filled_by(sheet.rows.size, at => {
+    match sheet.layout.roles[at] {
+      :body => read_row(sheet.rows[at].cells, mapping, reader)
+      :left_out(stray) => :set_aside(:layout(stray))
+    }
+  })
+}
+
+// The fates of a sheet whose columns are in doubt.
+pub fn hold_all(sheet: Sheet) -> List<Fate> {
+  claim result.size == sheet.rows.size
+  claim every fate in result { fate is :set_aside(_) }
+
+  sheet.layout.roles.map(role => {
+    Fate.set_aside(if role is :left_out(stray) { :layout(stray) } else { :waiting_for_columns })
+  })
+}
+
+fn read_row(cells: [Text], mapping: Mapping, reader: Reader) -> Fate {
+  claim if result is :imported(item) {
+    item.cost > 0
+      and reader.at < cells.size
+      and money.respects_decimal_comma(cells[reader.at], item.cost)
+  }
+
+  code = cell_at(cells, mapping.code)
+  if code.is_empty() { return :set_aside(:no_code) }
+  if is_total(code) { return :set_aside(:total) }
+  if is_rounded(code) { return :set_aside(:rounded_code) }
+
+  cost = reader.read(cells) catch problem { return :set_aside(:cost(problem)) }
+  currency = currency_of(cost.currency, cell_at(cells, mapping.currency))
+    else return :set_aside(:cost(:two_currencies))
+  :imported(Item {
+    code,
+    description: cell_at(cells, mapping.description),
+    pack: cell_at(cells, mapping.pack),
+    barcode: cell_at(cells, mapping.barcode),
+    cost: cost.amount,
+    currency,
+  })
+}
+
+// Exports write ="007" to keep a spreadsheet from dropping the zeros.
+fn cell_at(cells: [Text], column: Size?) -> Str {
+  cell = cells[column else return ""]
+  if cell.strip_prefix("=\"") is some(rest) { rest.strip_suffix("\"") else cell } else { cell }
+}
+
+fn is_total(code: Str) -> Bool {
+  code.lower_ascii().trim_suffix(":") is "total" | "totals" | "subtotal" | "sub total"
+    | "grand total"
+}
+
+// Such as 5.01235E+12.
+fn is_rounded(code: Str) -> Bool {
+  code.contains("E+") and code.replace(",", ".").to_float() is not none
+}
+
+// Returns none if the cost's own currency isn't the one in the currency column.
+fn currency_of(with_cost: Currency?, cell: Str) -> Text? {
+  stated = Currency.named(cell)
+  currency = with_cost else return stated?.code else cell
+  if cell.is_empty() or stated?.symbol == currency.symbol { currency.code } else { none }
+}
