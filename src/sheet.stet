@@ -20,6 +20,8 @@ pub type Sheet {
   claim @layout.roles.size == @rows.size
 
 pub fn read(file: [u8]) -> Sheet {
+  claim if succeeds { result.lines == lines.decode(file) }
+
   all_lines = lines.decode(file)
   guess = sniff(all_lines)
   var best = if guess is some(dialect) { read_as(all_lines, dialect) } else { none }

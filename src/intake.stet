@@ -1,0 +1,72 @@
+// Takes one supplier's file from its bytes to an entry for each row.
+import ./columns { Column }
+import ./headings
+import ./items { Fate }
+import ./lines
+import ./mapping { Verdict }
+import ./sheet { Sheet }
+import ./suppliers
+
+// One row of one file. It covers lines[start..end], which `text` repeats.
+pub data Entry {
+  file: Text,
+  supplier: Text,
+  cost_heading: Text,
+  start: Size,
+  end: Size,
+  text: Text,
+  fate: Fate,
+}
+
+pub data Intake {
+  file: Text,
+  supplier: Text,
+  columns: List<Column>,
+  verdict: Verdict,
+  entries: List<Entry>,
+}
+
+pub fn take_in(file: Str, contents: [u8]) -> Intake {
+  // **No row is lost or counted twice.** Each line that isn't blank is in exactly one entry.
+  claim if succeeds { accounts_for(result.entries, lines.decode(contents)) }
+
+  // **Nothing is imported from a file whose columns are in doubt.**
+  claim if succeeds and result.verdict is :in_doubt(_) {
+    every entry in result.entries { entry.fate is :set_aside(_) }
+  }
+
+  read = sheet.read(contents)
+  supplier = suppliers.name_from(file)
+  all = columns.describe_all(read.layout.headings, read.body())
+  verdict = mapping.decide(all, has_retail_note(read))
+  (fates, cost_heading) = match verdict {
+    :settled(chosen) => (items.read_all(read, all, chosen, none), all[chosen.cost].title)
+    :in_doubt(_) => (items.hold_all(read), "")
+  }
+
+  entries = List.filled_by(read.rows.size, at => {
+    row = read.rows[at]
+    text = read.lines[row.start..row.end].join("\n")
+    Entry { file, supplier, cost_heading, start: row.start, end: row.end, text, fate: fates[at] }
+  })
+
+  Intake { file, supplier, columns: all, verdict, entries }
+}
+
+spec fn accounts_for(entries: [Entry], all_lines: [Text]) -> Bool {
+  (every i in 1..entries.size {
+    entries[i - 1].start < entries[i - 1].end <= entries[i].start
+  })
+    and every at in 0..all_lines.size {
+      all_lines[at].is_blank() or any entry in entries { entry.start <= at < entry.end }
+    }
+}
+
+fn has_retail_note(read: Sheet) -> Bool {
+  for at, row in read.rows {
+    is_note = read.layout.roles[at] is :left_out(:above_table | :note | :misshapen)
+    if is_note and row.cells.any(cell => headings.mentions_retail(cell)) { return true }
+  }
+
+  false
+}
