@@ -52,6 +52,11 @@ pub fn describe_all(titles: [Text], body: [List<Text>]) -> List<Column> {
   List.filled_by(titles.size, at => describe(titles[at], body.map(cells => cells[at])))
 }
 
+// How to name the column at index `at` to the buyer.
+pub fn Column.label(self, at: Size) -> Text {
+  if @title.is_empty() { "column {at + 1}" } else { "\"{@title}\"" }
+}
+
 // A column whose heading means something else scores nothing, whatever is in it.
 pub fn Column.score(self, field: Field) -> Score {
   for_heading = heading_points(field, @heading.meaning) else return 0

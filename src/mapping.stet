@@ -17,6 +17,17 @@ pub data Mapping {
   barcode: Size? = none,
 }
 
+pub fn Mapping.column_for(self, field: Field) -> Size? {
+  match field {
+    :code => @code
+    :description => @description
+    :pack => @pack
+    :cost => @cost
+    :currency => @currency
+    :barcode => @barcode
+  }
+}
+
 pub type Cause = several | unclear | missing | retail_note
 
 // `candidates` has the likeliest column first.
