@@ -22,6 +22,8 @@ pub type Reason =
   | rounded_code
   | total
   | cost(Problem)
+  | repeat
+  | two_costs
 
 pub type Fate = imported(Item) | set_aside(Reason)
 
@@ -33,6 +35,8 @@ pub fn Reason.message(self) -> Text {
     :rounded_code => "a spreadsheet has rounded the item code"
     :total => "it's a total"
     :cost(problem) => problem.message
+    :repeat => "it repeats an item that was imported at the same cost"
+    :two_costs => "the supplier gives this item two different costs"
   }
 }
 

@@ -6,6 +6,7 @@ import printf
 import system
 import ./intake { Intake }
 import ./lines
+import ./repeats
 import ./report { Unread }
 import ./rows
 import ./sheet
@@ -46,7 +47,8 @@ fn import_folder(folder: Path, out: Path) -> u8 {
     })
   }
 
-  files = report.files(intakes.flat_map(each => each.entries), unread)
+  entries = repeats.set_aside_repeats(intakes.flat_map(each => each.entries))
+  files = report.files(entries, unread)
 
   // The lock keeps two imports from leaving a mixture of their files.
   io.make_folders(out)
@@ -54,7 +56,7 @@ fn import_folder(folder: Path, out: Path) -> u8 {
   io.save("{out}/set-aside.csv", files.set_aside)
   io.save("{out}/prices.csv", files.prices)
 
-  for line in report.summary(intakes, unread) { print(line) }
+  for line in report.summary(intakes, entries, unread) { print(line) }
   is_settled = unread.is_empty() and intakes.all(each => each.verdict is :settled(_))
   if is_settled { all_done } else { has_questions }
 }

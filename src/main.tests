@@ -72,3 +72,11 @@ test "nothing is written among the suppliers' files, or for a wrong folder" with
     expect read_file("in/prices.csv") is none and read_file("out/prices.csv") is none
   })
 }
+
+test "last month's file left in the folder doesn't give an item two costs" with scenarios {
+  with_tool(() => {
+    write_file("in/acme 2026-12.csv", acme.replace("8,40", "8,10"))
+    expect run_command("import in out").stdout.contains("acme.csv: 0 imported, 3 set aside")
+    expect rows_in("prices.csv").is_empty()
+  })
+}

@@ -9,6 +9,8 @@ pub data Unread { file: Text, reason: Text }
 
 data Tables { prices: List<List<Text>>, set_aside: List<List<Text>> }
 
+data Counts { imported: Int = 0, set_aside: Int = 0 }
+
 pub data Files { prices: Text, set_aside: Text }
 
 const price_headings: List<Text> = [
@@ -69,11 +71,19 @@ fn to_csv(headings: [Text], rows: [List<Text>]) -> Text {
 }
 
 // Says what came of each file, and which columns were used, so that the buyer can check them.
-pub fn summary(intakes: [Intake], unread: [Unread]) -> List<Text> {
+pub fn summary(intakes: [Intake], entries: [Entry], unread: [Unread]) -> List<Text> {
+  var counts = Map.of(intakes, each => (each.file, Counts {}))
+  for entry in entries {
+    edit count = counts.get(entry.file) else panic("every entry is from an intake")
+    match entry.fate {
+      :imported(_) => count.imported += 1
+      :set_aside(reason) => if not reason.is_harmless() { count.set_aside += 1 }
+    }
+  }
+
   var lines = List<Text>()
   for each in intakes {
-    imported = each.entries.count(entry => entry.fate is :imported(_))
-    set_aside = each.entries.count(entry => entry.fate is :set_aside(why) and not why.is_harmless())
+    Counts { imported, set_aside } = counts[each.file]
     lines.push("{each.file}: {imported} imported, {set_aside} set aside")
     :settled(chosen) = each.verdict else continue
     used = Field.all.filter_map(field => {
