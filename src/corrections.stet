@@ -1,0 +1,76 @@
+// What the buyer has said about each supplier, and when it still applies.
+import json { Json }
+import ./columns { Field }
+import ./money { Mark }
+
+// What there was to choose from. Columns are named by their keys, so they may change places.
+pub data Offer { candidates: List<Text>, has_retail_note: Bool }
+
+// `column` is none if she said that the file doesn't have the field.
+pub data Choice { field: Field, column: Text?, offer: Offer }
+
+// The latest choice is last.
+pub data Corrections { choices: List<Choice> = [], decimal_mark: Mark? = none }
+
+pub data Memory { suppliers: Map<Text, Corrections> = Map() }
+pub Memory is Json { is_saved = true }
+
+pub type Recall = never_asked | chosen(Size?) | outdated
+
+pub fn Memory.about(self, supplier: Str) -> Corrections {
+  @suppliers.get(supplier) else Corrections {}
+}
+
+pub fn Memory.correct(edit self, supplier: Str, choices: [Choice], decimal_mark: Mark?) {
+  // A correction never reaches another supplier.
+  claim every other: Text {
+    other == supplier or @suppliers.get(other) == (old @suppliers).get(other)
+  }
+
+  edit known = @suppliers.get_or_insert(supplier, Corrections {})
+  for choice in choices {
+    known.choices.retain(earlier => not choice.replaces(earlier))
+    known.choices.push(choice)
+  }
+
+  if decimal_mark is not none { known.decimal_mark = decimal_mark }
+}
+
+// A choice among other columns is kept, since a supplier may send files of two kinds.
+fn Choice.replaces(self, earlier: Choice) -> Bool {
+  if earlier.field == @field {
+    @offer.includes(earlier.offer)
+  } else {
+    @column is not none and earlier.column == @column
+  }
+}
+
+// `keys` are all of a file's columns, and `offer` is what the buyer would be asked about it now.
+pub fn Corrections.recall(self, field: Field, keys: [Text], offer: Offer) -> Recall {
+  // A choice is used only if she'd seen every candidate that there is now.
+  claim if result is :chosen(some(at)) {
+    at < keys.size and any choice in @choices {
+      choice.field == field and choice.column == keys[at] and choice.offer.includes(offer)
+    }
+  }
+
+  if not @choices.any(choice => choice.field == field) { return :never_asked }
+
+  // A choice that was made from exactly this offer comes before a later one from a wider offer.
+  choice = @choices.last_where(
+    each => each.applies(field, keys, offer) and offer.includes(each.offer)
+  )
+    else @choices.last_where(each => each.applies(field, keys, offer))
+    else return :outdated
+  :chosen(if choice.column is some(key) { keys.find(key) } else { none })
+}
+
+fn Choice.applies(self, field: Field, keys: [Text], offer: Offer) -> Bool {
+  has_column = if @column is some(key) { keys.has(key) } else { not field.is_required }
+  @field == field and has_column and @offer.includes(offer)
+}
+
+pub fn Offer.includes(self, other: Offer) -> Bool {
+  other.candidates.all(key => @candidates.has(key))
+    and (@has_retail_note or not other.has_retail_note)
+}
