@@ -17,6 +17,7 @@ pub type Look = money | small_number | number | barcode | pack | currency | code
 
 pub data Column {
   title: Text,
+  key: Text,  // What a correction knows it by.
   heading: Heading,
   looks: List<Look>,  // There's one for each cell that isn't blank.
   distinct_count: Size,
@@ -39,6 +40,7 @@ pub fn describe(title: Str, cells: [Text]) -> Column {
   prices = filled.filter_map(cell => decimal_price(cell)).sorted()
   Column {
     title,
+    key: unicode.lower(title),
     heading: headings.read(title),
     looks: filled.map(cell => look_of(cell)),
     distinct_count: distinct.size,
@@ -49,7 +51,20 @@ pub fn describe(title: Str, cells: [Text]) -> Column {
 }
 
 pub fn describe_all(titles: [Text], body: [List<Text>]) -> List<Column> {
-  List.filled_by(titles.size, at => describe(titles[at], body.map(cells => cells[at])))
+  all = List.filled_by(titles.size, at => describe(titles[at], body.map(cells => cells[at])))
+  List.filled_by(all.size, at => Column { ..all[at], key: unique_key(all, at) })
+}
+
+// A column with no heading of its own is known by its place. A price is also known by how many
+// others are cheaper, so that a correction lapses if the cost and the retail price change places.
+fn unique_key(all: [Column], at: Size) -> Text {
+  key = all[at].key
+  if not key.is_empty() and all.count(column => column.key == key) == 1 { return key }
+
+  place = "{key}[Column {at + 1} of {all.size}]"
+  price = all[at].typical_price else return place
+  cheaper = all.count(column => column.typical_price is some(other) and other < price)
+  "{place}[{cheaper} cheaper]"
 }
 
 // How to name the column at index `at` to the buyer.

@@ -1,5 +1,6 @@
 // Takes one supplier's file from its bytes to an entry for each row.
 import ./columns { Column }
+import ./corrections { Memory }
 import ./headings
 import ./items { Fate }
 import ./lines
@@ -22,11 +23,12 @@ pub data Intake {
   file: Text,
   supplier: Text,
   columns: List<Column>,
+  has_retail_note: Bool,
   verdict: Verdict,
   entries: List<Entry>,
 }
 
-pub fn take_in(file: Str, contents: [u8]) -> Intake {
+pub fn take_in(file: Str, contents: [u8], memory: Memory = Memory {}) -> Intake {
   // **No row is lost or counted twice.** Each line that isn't blank is in exactly one entry.
   claim if succeeds { accounts_for(result.entries, lines.decode(contents)) }
 
@@ -38,9 +40,12 @@ pub fn take_in(file: Str, contents: [u8]) -> Intake {
   read = sheet.read(contents)
   supplier = suppliers.name_from(file)
   all = columns.describe_all(read.layout.headings, read.body())
-  verdict = mapping.decide(all, has_retail_note(read))
+  known = memory.about(supplier)
+  has_retail_note = headings.mentions_retail(file) or notes_mention_retail(read)
+  verdict = mapping.decide(all, has_retail_note, known)
   (fates, cost_heading) = match verdict {
-    :settled(chosen) => (items.read_all(read, all, chosen, none), all[chosen.cost].title)
+    :settled(chosen) =>
+      (items.read_all(read, all, chosen, known.decimal_mark), all[chosen.cost].title)
     :in_doubt(_) => (items.hold_all(read), "")
   }
 
@@ -50,7 +55,7 @@ pub fn take_in(file: Str, contents: [u8]) -> Intake {
     Entry { file, supplier, cost_heading, start: row.start, end: row.end, text, fate: fates[at] }
   })
 
-  Intake { file, supplier, columns: all, verdict, entries }
+  Intake { file, supplier, columns: all, has_retail_note, verdict, entries }
 }
 
 spec fn accounts_for(entries: [Entry], all_lines: [Text]) -> Bool {
@@ -62,7 +67,7 @@ spec fn accounts_for(entries: [Entry], all_lines: [Text]) -> Bool {
     }
 }
 
-fn has_retail_note(read: Sheet) -> Bool {
+fn notes_mention_retail(read: Sheet) -> Bool {
   for at, row in read.rows {
     is_note = read.layout.roles[at] is :left_out(:above_table | :note | :misshapen)
     if is_note and row.cells.any(cell => headings.mentions_retail(cell)) { return true }

@@ -29,3 +29,15 @@ test "a note about retail prices holds the file, wherever it is" {
   )
   expect imported_codes(take_in("acme.csv", file)).is_empty()
 }
+
+test "a file's name counts as a note" {
+  expect imported_codes(take_in("acme RRP.csv", "Code,Price\nA1,6.00\n")).is_empty()
+}
+
+test "a correction is used for its own supplier alone" {
+  var memory = Memory {}
+  memory.correct("acme", [], :comma)
+  file = "Code;Cost\nA1;1,250\n"
+  expect imported_codes(take_in("Acme March 2027.csv", file, memory)) == ["A1"]
+  expect imported_codes(take_in("bolt.csv", file, memory)).is_empty()
+}

@@ -1,6 +1,7 @@
 // Decides which column is which, or what to ask the buyer.
 import ./assignment { Gain, Pick }
 import ./columns { Column, Field }
+import ./corrections { Corrections, Offer, Recall }
 
 // A column has to score more than this to be given to a field.
 const pass_mark = 20
@@ -28,7 +29,7 @@ pub fn Mapping.column_for(self, field: Field) -> Size? {
   }
 }
 
-pub type Cause = several | unclear | missing | retail_note
+pub type Cause = several | unclear | missing | retail_note | changed
 
 // `candidates` has the likeliest column first.
 pub data Doubt { field: Field, cause: Cause, candidates: List<Size> }
@@ -50,22 +51,43 @@ spec fn shows_a_price(column: Column) -> Bool {
   }
 }
 
+// Whether the buyer once chose `cost` as her cost, with `rival` among the candidates.
+spec fn preferred(known: Corrections, cost: Column, rival: Column) -> Bool {
+  any choice in known.choices {
+    choice.field == :cost and choice.column == cost.key and choice.offer.candidates.has(rival.key)
+  }
+}
+
 // `has_retail_note` says that something outside the table, such as its title, speaks of retail.
-pub fn decide(all: [Column], has_retail_note: Bool) -> Verdict {
-  // **If two columns could both be the cost, the buyer is asked.**
+pub fn decide(all: [Column], has_retail_note: Bool, known: Corrections) -> Verdict {
+  // **If two columns could both be the cost, the buyer is asked,** unless she's already chosen
+  // between those two.
   claim if result is :settled(mapping) {
-    every at in 0..all.size { at == mapping.cost or not shows_a_price(all[at]) }
+    mapping.cost < all.size and every at in 0..all.size {
+      at == mapping.cost
+        or not shows_a_price(all[at])
+        or preferred(known, all[mapping.cost], all[at])
+    }
   }
 
-  // **The retail price isn't imported,** and nor is any price that isn't plainly headed as hers.
+  // **The retail price isn't imported,** and nor is any price that isn't plainly headed as hers,
+  // unless she chose that column.
   claim if result is :settled(mapping) {
-    mapping.cost < all.size and all[mapping.cost].heading.meaning is :cost | :price
+    all[mapping.cost].heading.meaning is :cost | :price or any choice in known.choices {
+      choice.field == :cost and choice.column == all[mapping.cost].key
+    }
   }
 
-  picks = assignment.solve(Field.all.map(field => gains_for(field, all)))
-  cost = decide_cost(all, picks[Int(Field.cost)], has_retail_note)
+  keys = all.map(column => column.key)
+  recalls = Field.all.map(field => known.recall(field, keys, offer(field, all, has_retail_note)))
+  picks = assignment.solve(Field.all.map(field => gains_for(field, all, recalls)))
+  cost = decide_cost(all, picks[Int(Field.cost)], has_retail_note, known)
   decisions = Field.all.map(field => {
-    if field is :cost { cost } else { decide_other(field, all, picks[Int(field)]) }
+    if field is :cost {
+      cost
+    } else {
+      decide_other(field, all, picks[Int(field)], recalls[Int(field)])
+    }
   })
 
   var doubts = List<Doubt>()
@@ -91,11 +113,24 @@ fn Decision.column(self) -> Size? {
 }
 
 // No lead is enough for the cost. Any rival at all is too close, however badly it scores.
-fn decide_cost(all: [Column], pick: Pick?, has_retail_note: Bool) -> Decision {
+fn decide_cost(all: [Column], pick: Pick?, has_retail_note: Bool, known: Corrections) -> Decision {
   claim if result is :use(some(cost)) {
-    cost < all.size
-      and all[cost].heading.meaning is :cost | :price
-      and every at in 0..all.size { at == cost or not shows_a_price(all[at]) }
+    cost < all.size and every at in 0..all.size {
+      at == cost or not shows_a_price(all[at]) or preferred(known, all[cost], all[at])
+    }
+  }
+
+  claim if result is :use(some(cost)) {
+    all[cost].heading.meaning is :cost | :price
+      or any choice in known.choices { choice.field == :cost and choice.column == all[cost].key }
+  }
+
+  // Once she has chosen, the scores are never trusted again: the only price that's left may be one
+  // that she turned down.
+  match known.recall(:cost, all.map(column => column.key), offer(:cost, all, has_retail_note)) {
+    :chosen(column) => return :use(column)
+    :outdated => return :ask(:changed)
+    :never_asked => {}
   }
 
   first = all.find_where(column => could_be_cost(column, all)) else return :ask(:missing)
@@ -112,7 +147,13 @@ fn decide_cost(all: [Column], pick: Pick?, has_retail_note: Bool) -> Decision {
   :use(first)
 }
 
-fn decide_other(field: Field, all: [Column], pick: Pick?) -> Decision {
+fn decide_other(field: Field, all: [Column], pick: Pick?, recall: Recall) -> Decision {
+  match recall {
+    :chosen(column) => return :use(column)
+    :outdated => return :ask(:changed)
+    :never_asked => {}
+  }
+
   chosen = pick else return if field.is_required { :ask(:missing) } else { :use(none) }
   if chosen.lead >= min_lead { return :use(chosen.column) }
   :ask(if candidates(field, all).size > 1 { :several } else { :unclear })
@@ -138,24 +179,41 @@ fn has_decimal_prices(all: [Column]) -> Bool {
   )
 }
 
-// The columns that the buyer is offered for a field, with the likeliest first.
-pub fn candidates(field: Field, all: [Column]) -> List<Size> {
+fn is_candidate(field: Field, column: Column, all: [Column]) -> Bool {
+  if field is :cost { could_be_cost(column, all) } else { column.score(field) > pass_mark }
+}
+
+// The likeliest is first.
+fn candidates(field: Field, all: [Column]) -> List<Size> {
   var found = List<Size>()
   for at, column in all {
-    is_candidate = if field is :cost {
-      could_be_cost(column, all)
-    } else {
-      column.score(field) > pass_mark
-    }
-
-    if is_candidate { found.push(at) }
+    if is_candidate(field, column, all) { found.push(at) }
   }
 
   found.sorted_by(at => -all[at].score(field))
 }
 
-fn gains_for(field: Field, all: [Column]) -> List<Gain> {
+// What a choice for this field is a choice among.
+pub fn offer(field: Field, all: [Column], has_retail_note: Bool) -> Offer {
+  claim if field is :cost {
+    every column in all {
+      not shows_a_price(column) or result.candidates.has(column.key)
+    }
+  }
+
+  Offer {
+    candidates: all.filter(column => is_candidate(field, column, all)).map(column => column.key),
+    has_retail_note: has_retail_note and field is :cost,
+  }
+}
+
+// A field that she has settled takes no part, and nor does its column.
+fn gains_for(field: Field, all: [Column], recalls: [Recall]) -> List<Gain> {
   var gains = List.filled(all.size, Gain(0))
-  for at in candidates(field, all) { gains[at] = max(all[at].score(field) - pass_mark, 0) }
+  if recalls[Int(field)] is :chosen(_) { return gains }
+  for at in candidates(field, all) {
+    if not recalls.has(:chosen(at)) { gains[at] = max(all[at].score(field) - pass_mark, 0) }
+  }
+
   gains
 }

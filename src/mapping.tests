@@ -1,3 +1,5 @@
+import ./corrections { Choice }
+
 // The first line has the headings.
 fn columns_of(lines: [Str]) -> List<Column> {
   cells = lines.map(line => line.split(';').map(cell => Text(cell)))
@@ -5,7 +7,7 @@ fn columns_of(lines: [Str]) -> List<Column> {
 }
 
 fn verdict_on(lines: [Str], has_retail_note: Bool = false) -> Verdict {
-  decide(columns_of(lines), has_retail_note)
+  decide(columns_of(lines), has_retail_note, Corrections {})
 }
 
 fn asks(field: Field, cause: Cause, take candidates: List<Size>) -> Verdict {
@@ -54,4 +56,41 @@ test "other fields are asked about when it's close" {
   expect verdict_on(["Ref;SKU;Cost", "A1;B1;4.50"]) == asks(:code, :several, [0, 1])
   expect verdict_on(["SKU;Aisle;Cost", "A1;12;4.50"]) == asks(:pack, :unclear, [1])
   expect verdict_on(["Name;Cost", "Beans;4.50"]) == asks(:code, :missing, [])
+}
+
+// Decides on `lines`, after she gave `field` the column `at` of a file that had `earlier`.
+fn verdict_after(earlier: [Str], field: Field, at: Size?, lines: [Str]) -> Verdict {
+  all = columns_of(earlier)
+  choice = Choice {
+    field,
+    column: at.map(index => all[index].key),
+    offer: offer(field, all, false),
+  }
+
+  decide(columns_of(lines), false, Corrections { choices: [choice] })
+}
+
+test "her choice of cost holds when the columns move, and not when they change" {
+  first = ["Code;Price;Net", "A1;6.00;4.50"]
+  expect verdict_after(first, :cost, 2, ["NET;Code;Price", "4.60;A1;6.00"])
+    == :settled(Mapping { code: 1, cost: 0 })
+  expect verdict_after(first, :cost, 2, ["Code;Price", "A1;6.00"]) == asks(:cost, :changed, [1])
+  expect verdict_after(first, :cost, 2, ["Code;Net;Promo", "A1;4.50;4.00"])
+    == asks(:cost, :changed, [1, 2])
+}
+
+test "her choice between prices with one heading lapses if they change places" {
+  heading = each("Code;Price;Price", "Code;;")
+  first = [heading, "A1;6.00;4.50"]
+  expect verdict_after(first, :cost, 2, [heading, "A1;6.50;4.70"])
+    == :settled(Mapping { code: 0, cost: 2 })
+  expect verdict_after(first, :cost, 2, [heading, "A1;4.70;6.50"]) == asks(:cost, :changed, [1, 2])
+}
+
+test "she can overrule the scores, or say that a field isn't there" {
+  lines = ["Name;Aisle;Cost", "Beans;12;4.50"]
+  expect verdict_after(lines, :code, 0, lines) == asks(:pack, :unclear, [1])
+  expect verdict_after(lines, :code, 1, lines)
+    == :settled(Mapping { code: 1, cost: 2, description: 0 })
+  expect verdict_after(lines, :pack, none, lines) == asks(:code, :missing, [])
 }
