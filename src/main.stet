@@ -2,10 +2,17 @@
 import cli
 import error
 import io
+import json
 import printf
+import settings
 import system
+import unicode
+import ./answers { Answer }
+import ./columns { Field }
+import ./corrections { Memory }
 import ./intake { Intake }
 import ./lines
+import ./money { Mark }
 import ./repeats
 import ./report { Unread }
 import ./rows
@@ -14,8 +21,30 @@ import ./sheet
 // Turns a folder of suppliers' price files into one price list.
 type Command =
   | import_folder(folder: cli.File, out: cli.File)  // write prices.csv and set-aside.csv into OUT
+  | correct(file: cli.File, Correction)  // say how to read FILE, and its supplier's later files
+  | forget(supplier: Text)  // drop the corrections for a supplier, named as in prices.csv
+
+data Correction {
+  code: Text?,  // a COLUMN is a heading, or a number from 1
+  cost: Text?,
+  description: Text?,  // this and the next three may be "none"
+  pack: Text?,
+  currency: Text?,
+  barcode: Text?,
+  decimal: Mark?,  // the supplier's decimal mark
+}
 
 Command is cli.Cli { import_folder as "import" }
+
+Correction is cli.Cli {
+  code as "--code COLUMN"
+  cost as "--cost COLUMN"
+  description as "--description COLUMN"
+  pack as "--pack COLUMN"
+  currency as "--currency COLUMN"
+  barcode as "--barcode COLUMN"
+  decimal as "--decimal"
+}
 
 const all_done: u8 = 0
 const has_questions: u8 = 1
@@ -29,19 +58,20 @@ fn main() -> u8 {
 fn run(command: Command) -> u8 {
   match command {
     :import_folder(folder, out) => import_folder(folder.path(), out.path())
+    :correct(file, correction) => correct(file, correction)
+    :forget(supplier) => forget(supplier)
   }
 }
 
 fn import_folder(folder: Path, out: Path) -> u8 {
   names = io.list_names(folder).filter(name => not name.starts_with("."))
-  if names.is_empty() { fail error.other("there are no files in that folder") }
-  if io.is_within(out, folder) {
-    fail error.other("OUT has to be outside the suppliers' folder")
-  }
+  if names.is_empty() { refuse("there are no files in that folder") }
+  if io.is_within(out, folder) { refuse("OUT has to be outside the suppliers' folder") }
 
+  memory = load_memory()
   var intakes = List<Intake>(), unread = List<Unread>()
   for name in names {
-    intakes.push(take_in_file("{folder}/{name}", name) catch problem {
+    intakes.push(take_in_file("{folder}/{name}", name, memory) catch problem {
       unread.push(problem)
       continue
     })
@@ -61,8 +91,84 @@ fn import_folder(folder: Path, out: Path) -> u8 {
   if is_settled { all_done } else { has_questions }
 }
 
-fn take_in_file(path: Path, name: Str) -> Intake fails Unread {
-  intake.take_in(name, read_regular_file(path)) catch e {
+fn correct(file: cli.File, correction: Correction) -> u8 {
+  given = correction.answers()
+  if given.is_empty() and correction.decimal is none {
+    refuse("say what to correct, as in --cost COLUMN or --decimal comma")
+  }
+
+  (before, after) = file.text().cut_last('/')
+  name = after else before
+  read = take_in_file(file.path(), name, Memory {}) catch unread {
+    refuse("{unread.file} wasn't read, because {unread.reason}")
+  }
+
+  choices = answers.to_choices(read, given) catch refusal { refuse(refusal.message) }
+  change_memory((edit memory) => memory.correct(read.supplier, choices, correction.decimal))
+
+  print("Remembered for {read.supplier}. Run the import again to use it.")
+  all_done
+}
+
+fn Correction.answers(self) -> List<Answer> {
+  Field.all.filter_map(field => {
+    column = match field {
+      :code => @code
+      :description => @description
+      :pack => @pack
+      :cost => @cost
+      :currency => @currency
+      :barcode => @barcode
+    }
+
+    Answer { field, column: try column }
+  })
+}
+
+fn forget(supplier: Str) -> u8 {
+  change_memory((edit memory) => {
+    if memory.suppliers.swap_remove(unicode.lower(supplier)) is none {
+      refuse("nothing is remembered for \"{supplier}\"")
+    }
+  })
+
+  print("Forgot the corrections for {supplier}.")
+  all_done
+}
+
+// Corrections are kept with the user, so that they outlive any one folder of files or results.
+fn memory_folder() -> Path {
+  settings.path("XDG_DATA_HOME/pricelist")
+    else settings.path("HOME/.local/share/pricelist")
+    else fail settings.invalid("HOME", "it isn't set")
+}
+
+fn load_memory() -> Memory {
+  saved = io.read("{memory_folder()}/corrections.json") catch io.Error { reason: :missing, .. } {
+    return Memory {}
+  }
+
+  decode_memory(saved)
+}
+
+fn change_memory<E>(change: readonly fn(edit Memory) fails E) {
+  folder = memory_folder()
+  io.make_folders(folder)
+  io.update("{folder}/corrections.json", saved => {
+    var memory = if saved is some(contents) { decode_memory(contents) } else { Memory {} }
+    change(edit memory)
+    json.pretty(json.encode(memory)).into_bytes()
+  })
+}
+
+fn decode_memory(saved: [u8]) -> Memory {
+  json.decode_saved<Memory>(saved) catch e { refuse("corrections.json is damaged: {e}") }
+}
+
+fn refuse(message: Str) -> never { fail error.other("{system.unquoted_line(message)}") }
+
+fn take_in_file(path: Path, name: Str, memory: Memory) -> Intake fails Unread {
+  intake.take_in(name, read_regular_file(path), memory) catch e {
     reason = match e {
       io.Error(cause) => "it couldn't be opened: {cause.reason}"
       lines.NotText(_) => "it isn't a text file (save a workbook as CSV first)"

@@ -1,11 +1,19 @@
 // These tests run the real main, and the real Python, on a simulated machine.
 import csv
-import server/scenarios { CommandResult, read_file, run_command, write_file }
+import server/scenarios {
+  CommandResult, check_all_or_nothing, check_concurrent, read_file, run_command, write_file,
+}
 
 const acme = "Acme Ltd\nSKU;Name;Pack;Trade;RRP\nA1;Beans;12;8,40 €;0,99\nA2;Peas;6;POA;0,89\n"
 
 fn with_tool(scene: fn()) {
-  scenarios.run(main, autostart: false, files: [("in/acme.csv", acme)], scene)
+  scenarios.run(
+    main,
+    autostart: false,
+    settings: ["HOME=home"],
+    files: [("in/acme.csv", acme)],
+    scene,
+  )
 }
 
 // The rows of one of the tables, without its headings, and with a comma between cells.
@@ -78,5 +86,78 @@ test "last month's file left in the folder doesn't give an item two costs" with 
     write_file("in/acme 2026-12.csv", acme.replace("8,40", "8,10"))
     expect run_command("import in out").stdout.contains("acme.csv: 0 imported, 3 set aside")
     expect rows_in("prices.csv").is_empty()
+  })
+}
+
+const two_prices = "Code;Price;Net\nB1;6,00;4,50\nB2;2,000;1,250\n"
+const memory_file = "home/.local/share/pricelist/corrections.json"
+
+fn costs_from(supplier: Str) -> List<Text> {
+  rows_in("prices.csv")
+    .filter(row => row.starts_with("{supplier},"))
+    .map(row => Text(row.split(',').list()[4]))
+}
+
+test "corrections are remembered for next month, until they're forgotten" with scenarios {
+  with_tool(() => {
+    write_file("in/bolt-2027-01.csv", two_prices)
+    expect run_command("import in out").exit_code == 1 and costs_from("bolt").is_empty()
+    expect run_command("correct in/bolt-2027-01.csv --cost net --decimal comma")
+      == CommandResult { stdout: "Remembered for bolt. Run the import again to use it.\n" }
+    expect run_command("import in out").exit_code == 0 and costs_from("bolt") == ["4.50", "1.25"]
+
+    write_file("next/Bolt Feb 2027.txt", "Net\tCode\tPrice\n4,60\tB1\t6,00\n")
+    write_file("next/cog.csv", two_prices)
+    expect run_command("import next out").exit_code == 1
+    expect costs_from("bolt") == ["4.60"] and costs_from("cog").is_empty()
+
+    expect run_command("forget Bolt").exit_code == 0
+    expect run_command("import next out").exit_code == 1 and costs_from("bolt").is_empty()
+  })
+}
+
+test "a correction that makes no sense is refused whole" with scenarios {
+  (command, message) = each(
+    ("correct in/acme.csv", "say what to correct, as in --cost COLUMN or --decimal comma"),
+    ("correct in/acme.csv --decimal comma --code none", "every item needs its item code"),
+    (
+      "correct in/x.csv --cost 1",
+      "x.csv wasn't read, because it couldn't be opened: no such file or folder",
+    ),
+    ("forget acme", `nothing is remembered for "acme"`),
+  )
+  with_tool(() => {
+    expect run_command(command) == CommandResult { exit_code: 2, stderr: "pricelist: {message}\n" }
+    expect read_file(memory_file) is none
+  })
+}
+
+test "damaged corrections are neither ignored nor overwritten" with scenarios {
+  with_tool(() => {
+    write_file(memory_file, "oops")
+    result = run_command(each("import in out", "correct in/acme.csv --decimal comma"))
+    expect result.exit_code == 2 and result.stderr.contains("corrections.json is damaged")
+    expect read_file(memory_file) == "oops" and read_file("out/prices.csv") is none
+  })
+}
+
+test "two commands at once act as if one ran after the other" with scenarios {
+  set_time_limit(120s)
+  (first, second) = each(
+    ("correct in/acme.csv --decimal comma", "correct in/acme.csv --pack none"),
+    ("import in out", "correct in/acme.csv --pack none"),
+    ("import in out", "import other out"),
+  )
+  with_tool(() => {
+    write_file("other/bolt.csv", "Code,Cost\nB1,1.50\n")
+    check_concurrent(first, second)
+  })
+}
+
+test "whatever fails, a correction is saved whole or not at all" with scenarios {
+  set_time_limit(120s)
+  with_tool(() => {
+    expect run_command("correct in/acme.csv --decimal comma").exit_code == 0
+    check_all_or_nothing("correct in/acme.csv --pack none --cost Trade")
   })
 }

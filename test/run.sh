@@ -18,6 +18,7 @@ expect_text() {
   grep -qF -- "$2" "$1" || { echo "expected '$2' in $1, but got: $(cat "$1")"; exit 1; }
 }
 
+export XDG_DATA_HOME="$PWD/data"
 mkdir in
 printf 'SKU;Trade;RRP\nA1;8,40;12,99\n' > in/acme.csv
 expect_exit 0 "$PROGRAM" import in list

@@ -1,0 +1,52 @@
+// Turns what the buyer typed about a file into choices that can be remembered.
+import unicode
+import ./columns { Column, Field }
+import ./corrections { Choice }
+import ./intake { Intake }
+import ./mapping
+import ./rows
+
+// `column` is a heading, a number from 1, or the word "none".
+pub data Answer { field: Field, column: Text }
+
+pub data Refusal { message: Text }
+
+const no_column = "none"
+
+pub fn to_choices(file: Intake, answers: [Answer]) -> List<Choice> {
+  var choices = List<Choice>()
+  for answer in answers {
+    key = find_column(file.columns, answer).map(at => file.columns[at].key)
+    if key is not none and choices.any(choice => choice.column == key) {
+      fail Refusal { message: "one column can't be two fields" }
+    }
+
+    offer = mapping.offer(answer.field, file.columns, file.has_retail_note)
+    choices.push(Choice { field: answer.field, column: key, offer })
+  }
+
+  choices
+}
+
+fn find_column(all: [Column], answer: Answer) -> Size? {
+  if answer.column == no_column {
+    if answer.field.is_required {
+      fail Refusal { message: "every item needs its {answer.field.label}" }
+    }
+
+    return none
+  }
+
+  if answer.column.to_int() is some(number) and 1 <= number <= all.size { return number - 1 }
+  if only_column_headed(all, answer.column) is some(at) { return at }
+
+  listing = List.filled_by(all.size, at => "{at + 1} \"{all[at].title}\"").join(", ")
+  fail Refusal { message: "\"{answer.column}\" doesn't name just one of the columns: {listing}" }
+}
+
+fn only_column_headed(all: [Column], title: Str) -> Size? {
+  wanted = rows.tidy(title)
+  first = all.find_where(column => unicode.equals_no_case(column.title, wanted))
+  last = all.find_last_where(column => unicode.equals_no_case(column.title, wanted))
+  if first == last and not wanted.is_empty() { first } else { none }
+}

@@ -1,0 +1,19 @@
+fn keys_for(answers: [(Field, Str)]) -> List<Text?> {
+  file = intake.take_in("acme.csv", "Code;Net price;Price;Price\nA1;4.50;6.00;7.00")
+  to_choices(file, answers.map(((field, column)) => Answer { field, column }))
+    .map(choice => choice.column)
+}
+
+test "a column is named by its heading or its number" {
+  expect keys_for([(:cost, each("Net price", " NET  PRICE", "2")), (:pack, "none")])
+    == ["net price", none]
+}
+
+test "a name that fits no column, or two, is refused" {
+  expect keys_for([(:cost, each("Trade", "Price", "0", "5", ""))]) fails Refusal { .. }
+}
+
+test "a cost can't be left out, or share a column" {
+  expect keys_for([(:cost, "none")]) fails Refusal { message: "every item needs its cost" }
+  expect keys_for([(:cost, "2"), (:pack, "2")]) fails Refusal { .. }
+}
