@@ -50,3 +50,14 @@ fn only_column_headed(all: [Column], title: Str) -> Size? {
   last = all.find_last_where(column => unicode.equals_no_case(column.title, wanted))
   if first == last and not wanted.is_empty() { first } else { none }
 }
+
+// How to name a column in a command: by its heading, unless that might be taken for something else.
+pub fn name_for(all: [Column], at: Size) -> Text {
+  title = all[at].title
+  is_safe = only_column_headed(all, title) == at
+    and title != no_column
+    and title.to_int() is none
+    and not title.starts_with("-")
+    and not title.chars.any(char => char.is_unsafe_to_print())
+  if is_safe { title } else { "{at + 1}" }
+}

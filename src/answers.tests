@@ -17,3 +17,19 @@ test "a cost can't be left out, or share a column" {
   expect keys_for([(:cost, "none")]) fails Refusal { message: "every item needs its cost" }
   expect keys_for([(:cost, "2"), (:pack, "2")]) fails Refusal { .. }
 }
+
+table Title | text: Str {
+  net       | "Net"
+  shouted   | "NET"
+  blank     | ""
+  number    | "1"
+  keyword   | "none"
+  option    | "--net"
+}
+
+test "the name that's offered for a column finds that column" (titles: List<Title>) {
+  all = titles.map(title => columns.describe(title.text, []))
+  for at in 0..all.size {
+    expect find_column(all, Answer { field: :pack, column: name_for(all, at) }) == at
+  }
+}

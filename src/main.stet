@@ -13,6 +13,7 @@ import ./corrections { Memory }
 import ./intake { Intake }
 import ./lines
 import ./money { Mark }
+import ./questions
 import ./repeats
 import ./report { Unread }
 import ./rows
@@ -20,7 +21,8 @@ import ./sheet
 
 // Turns a folder of suppliers' price files into one price list.
 type Command =
-  | import_folder(folder: cli.File, out: cli.File)  // write prices.csv and set-aside.csv into OUT
+  // write prices, set-aside rows and questions into OUT
+  | import_folder(folder: cli.File, out: cli.File)
   | correct(file: cli.File, Correction)  // say how to read FILE, and its supplier's later files
   | forget(supplier: Text)  // drop the corrections for a supplier, named as in prices.csv
 
@@ -57,13 +59,14 @@ fn main() -> u8 {
 
 fn run(command: Command) -> u8 {
   match command {
-    :import_folder(folder, out) => import_folder(folder.path(), out.path())
+    :import_folder(folder, out) => import_folder(folder, out.path())
     :correct(file, correction) => correct(file, correction)
     :forget(supplier) => forget(supplier)
   }
 }
 
-fn import_folder(folder: Path, out: Path) -> u8 {
+fn import_folder(named_folder: cli.File, out: Path) -> u8 {
+  folder = named_folder.path()
   names = io.list_names(folder).filter(name => not name.starts_with("."))
   if names.is_empty() { refuse("there are no files in that folder") }
   if io.is_within(out, folder) { refuse("OUT has to be outside the suppliers' folder") }
@@ -79,16 +82,18 @@ fn import_folder(folder: Path, out: Path) -> u8 {
 
   entries = repeats.set_aside_repeats(intakes.flat_map(each => each.entries))
   files = report.files(entries, unread)
+  asked = questions.gather(named_folder.text(), intakes, entries, unread)
+  question_page = printable(questions.to_lines(asked))
 
   // The lock keeps two imports from leaving a mixture of their files.
   io.make_folders(out)
   _lock = io.lock("{out}/")
+  io.save("{out}/questions.txt", "{question_page}\n")
   io.save("{out}/set-aside.csv", files.set_aside)
   io.save("{out}/prices.csv", files.prices)
 
-  for line in report.summary(intakes, entries, unread) { print(line) }
-  is_settled = unread.is_empty() and intakes.all(each => each.verdict is :settled(_))
-  if is_settled { all_done } else { has_questions }
+  Console.print("{printable(report.summary(intakes, entries, unread))}\n\n{question_page}")
+  if asked.is_empty() { all_done } else { has_questions }
 }
 
 fn correct(file: cli.File, correction: Correction) -> u8 {
@@ -106,7 +111,7 @@ fn correct(file: cli.File, correction: Correction) -> u8 {
   choices = answers.to_choices(read, given) catch refusal { refuse(refusal.message) }
   change_memory((edit memory) => memory.correct(read.supplier, choices, correction.decimal))
 
-  print("Remembered for {read.supplier}. Run the import again to use it.")
+  Console.print(printable(["Remembered for {read.supplier}. Run the import again to use it."]))
   all_done
 }
 
@@ -132,7 +137,7 @@ fn forget(supplier: Str) -> u8 {
     }
   })
 
-  print("Forgot the corrections for {supplier}.")
+  Console.print("Forgot the corrections for {supplier}.")
   all_done
 }
 
@@ -190,4 +195,6 @@ fn read_regular_file(path: Path) -> List<u8> {
 }
 
 // Headings and file names come from suppliers, so they mustn't be able to control the terminal.
-fn print(line: Str) { Console.print(printf.replace_control_chars(line)) }
+fn printable(text: [Text]) -> Text {
+  text.map(line => printf.replace_control_chars(line.replace("\t", " "))).join("\n")
+}

@@ -161,3 +161,16 @@ test "whatever fails, a correction is saved whole or not at all" with scenarios 
     check_all_or_nothing("correct in/acme.csv --pack none --cost Trade")
   })
 }
+
+test "questions are printed and saved, and can't control the terminal" with scenarios {
+  with_tool(() => {
+    write_file("in/bolt.csv", two_prices.replace("Net", "Net\u{1b}[2J"))
+    printed = run_command("import in out").stdout
+    expect printed.contains("pricelist correct in/bolt.csv --cost 3") and not printed.has(0x1b)
+    expect read_file("out/questions.txt") is some(saved) and printed.ends_with(saved)
+
+    _ = run_command("correct in/bolt.csv --cost 3 --decimal comma")
+    _ = run_command("import in out")
+    expect read_file("out/questions.txt") == "There are no questions.\n"
+  })
+}

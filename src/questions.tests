@@ -1,0 +1,44 @@
+import ./repeats
+
+fn asked_about(file: Str) -> List<Text> {
+  read = intake.take_in("Bo's.csv", file)
+  to_lines(gather("in/", [read], repeats.set_aside_repeats(read.entries), []))
+}
+
+test "a question shows each candidate's cells, and how to choose it" {
+  expect asked_about("Code;List price;Net\nA1;6,00;4,50\nA2;7,00;5,00") == [
+    "1. Bo's.csv: Which column is the cost? More than one could be.",
+    `   "Net": 4,50 | 5,00`,
+    `       pricelist correct 'in/Bo'\''s.csv' --cost Net`,
+    `   "List price": 6,00 | 7,00`,
+    `       pricelist correct 'in/Bo'\''s.csv' --cost 'List price'`,
+  ]
+}
+
+test "with no candidate, every column is shown, and a retail price has a warning" {
+  expect asked_about("Code;RRP\nA1;6,00").has(`   "RRP" (a retail price!): 6,00`)
+}
+
+test "a field that may be absent can be answered with none" {
+  expect asked_about("Code;Aisle;Cost\nA1;12;6,00").last()?.ends_with("--pack none") == true
+}
+
+test "many doubtful costs make one question" {
+  lines = asked_about("Code;Cost\nA1;4,50\nA2;1,250\nA3;2,250")
+  expect lines[0].contains("a point or a comma")
+    and lines[1] == "   Line 3: A2;1,250"
+    and lines.size == 6
+}
+
+test "trouble that she can only mend in the file is raised too" {
+  (file, words) = each(
+    ("Code;Cost;RRP\nA;1.00;2.00\nCode;RRP;Cost\nB;2.00;1.00", "second table"),
+    ("Code;Cost\nA;1.00\nA;2.00", "two different costs"),
+    ("Code,Cost\nA,1,50\nB,2,50", "No row came through"),
+  )
+  expect asked_about(file)[0].contains(words)
+}
+
+test "a few bad rows aren't a question" {
+  expect asked_about("Code;Cost\nA;1.00\nB;POA") == ["There are no questions."]
+}
