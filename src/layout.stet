@@ -33,7 +33,10 @@ pub fn find(rows: [Row]) -> Layout? {
   width = try usual_width(rows)
   first = try rows.find_where(row => row.cells.size == width and is_priced(row.cells))
   if first > 0 and could_be_heading(rows[first - 1].cells, width) {
-    is_heading[first - 1] = true
+    for at in first - 1..rows.size {
+      if echoes(rows[at].cells, rows[first - 1].cells) { is_heading[at] = true }
+    }
+
     return below_heading(rows, is_heading, first - 1)
   }
 
@@ -148,6 +151,11 @@ fn looks_like_heading(cells: [Text]) -> Bool {
 // For headings in words that aren't known.
 fn could_be_heading(cells: [Text], width: Size) -> Bool {
   cells.size == width and filled_count(cells) * 2 > width and not is_priced(cells)
+}
+
+// Whether a row has two or more of these headings, in any order.
+fn echoes(cells: [Text], heading: [Text]) -> Bool {
+  cells.count(cell => not cell.is_empty() and heading.has(cell)) >= 2
 }
 
 fn is_priced(cells: [Text]) -> Bool {

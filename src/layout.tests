@@ -70,3 +70,8 @@ test "headings may be unknown or missing" {
 }
 
 test "a letter has no table" { expect layout_of(["Dear buyer;", "Code;Cost", "12"]) is none }
+
+test "unknown headings are recognized when they come again in another order" {
+  lines = ["Koodi;Hinta;Ovh", "A;1;2", "Koodi;Ovh;Hinta", "B;4;3", "Koodi;Hinta;Ovh", "C;5;6"]
+  expect roles_of(lines) == ["heading", "body", "heading", "other_table", "heading", "body"]
+}
