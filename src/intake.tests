@@ -1,3 +1,6 @@
+import ./money
+import ./rows
+
 fn imported_codes(intake: Intake) -> List<Text> {
   intake.entries.filter_map(entry => if entry.fate is :imported(item) { item.code } else { none })
 }
@@ -40,4 +43,88 @@ test "a correction is used for its own supplier alone" {
   file = "Code;Cost\nA1;1,250\n"
   expect imported_codes(take_in("Acme March 2027.csv", file, memory)) == ["A1"]
   expect imported_codes(take_in("bolt.csv", file, memory)).is_empty()
+}
+
+// The parts of a made-up price file, from which the right answer is known without reading it.
+table Separator | text: Str {
+  comma         | ","
+  semicolon     | ";"
+  tab           | "\t"
+  pipe          | "|"
+}
+
+table Name         | text: Str {
+  plain            | "Baked beans"
+  with_comma       | "Peas, mushy"
+  with_semicolon   | "Tea; loose"
+  with_inches      | "12\" pizza"
+  with_apostrophes | "Rock 'n' roll"
+}
+
+table Note | text: Str {
+  title    | "Acme Ltd: price list"
+  prose    | "Dear buyer, prices rise; sorry, again"
+  account  | "Account,40213"
+  blank    | ""
+}
+
+type Cents = Int where 1 <= it <= 1_000_000
+type Turn = Int where 0 <= it <= 3
+
+data Line { name: Name, cents: Cents, has_stray_cell: Bool }
+data Style { separator: Separator, mark: money.Mark, turn: Turn, quotes_all: Bool }
+
+// Writes cells that are in the order code, name, cost, retail, starting from the `turn`th.
+fn Style.line(self, cells: [Text]) -> Text {
+  (cells[@turn..] + cells[..@turn])
+    .map(cell => {
+      needs_quotes = @quotes_all or cell.contains(@separator.text) or cell.has('"')
+      if needs_quotes { "\"{cell.replace("\"", "\"\"")}\"" } else { cell }
+    })
+    .join(@separator.text)
+}
+
+fn Style.price(self, cents: Int) -> Text {
+  "{cents / 100}{Char(@mark.byte)}{(cents % 100).zero_pad(2)}"
+}
+
+test "every sound row of a made-up file comes through at its cost, and no other does" (
+  style: Style,
+  notes: List<Note>,
+  items: List<Line>,
+) {
+  set_time_limit(120s)
+  var file = notes.map(note => Text(note.text)), expected = List<(Text, Text, Int)>()
+  file.push(style.line(["Code", "Description", "Cost", "RRP"]))
+  for at, line in [Line { name: :plain, cents: 450, has_stray_cell: false }] + items {
+    var cells: List<Text> = [
+      "A{at}",
+      line.name.text,
+      style.price(line.cents),
+      style.price(line.cents * 2),
+    ]
+    if line.has_stray_cell {
+      cells.insert(2, style.price(999))
+    } else {
+      expected.push(("A{at}", line.name.text, line.cents * 100))
+    }
+
+    file.push(style.line(cells))
+  }
+
+  entries = take_in("acme.csv", file.join("\r\n")).entries
+  expect entries.map(entry => entry.text) == file.filter(line => not line.is_empty())
+  expect entries.filter_map(entry => {
+    :imported(item) = entry.fate else return none
+    (item.code, item.description, item.cost.units)
+  }) == expected
+}
+
+test "a damaged file is read or refused, with no panic" (position: u16, new_byte: u8?) {
+  set_time_limit(120s)
+  var file =
+    copy "Note\nCode;Name;Pack;Cost;RRP\nA1;\"a;b\";6x1l;1.234,50 €;2\nA2;c;6;3;4,5\n".bytes
+  at = Int(position) % file.size
+  if new_byte is some(byte) { file[at] = byte } else { file.truncate(at) }
+  _ = take_in("acme.csv", file) catch e { expect e is not rows.NotSplit(_) }
 }
