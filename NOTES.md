@@ -15,3 +15,45 @@
 5. What I correct is remembered for that supplier, and is never used for another one, or for a
    choice that I wasn't shown.
 6. My suppliers' files are never changed.
+
+## Other rules
+### Files
+- Every file directly in the folder is read, apart from those whose names start with a dot. A
+  workbook, a PDF, a subfolder or a file with no table is set aside whole, with a question.
+- A file may be in UTF-8, Windows-1252, or UTF-16 with a byte-order mark. Its separator may be a
+  comma, a semicolon, a tab, `|`, `~` or `:`. Columns that are lined up with spaces aren't read.
+- An empty folder is refused, and so is an output folder that's inside the suppliers' one.
+- Each output file is replaced whole. After a crash they may be from different runs, so import again.
+- The CSV files have a byte-order mark, and a `'` before any cell that a spreadsheet would run.
+
+### Rows
+- Blank lines aren't rows. Notes and headings are, so they're in set-aside.csv, though the printed
+  count leaves out headings and rows of empty cells.
+- A row with too many or too few cells is set aside, even if the difference is blank cells, unless
+  most rows end in the same extra separators.
+- Only a file's largest table is imported. Rows under different headings are set aside.
+- An item needs a code and a cost. Its other fields are as the supplier wrote them, with the spaces
+  tidied. A total, or a code such as `5.01E+12`, is set aside.
+- Rows with the same supplier, code and pack size are one item. If their costs agree, the first comes
+  through. If not, none does, even if one file is newer.
+
+### Costs
+- A cost may have one of £, €, $, GBP, EUR, USD or CHF beside it. Anything else, such as `45p`,
+  `4.50/kg` or a minus sign, sets the row aside, as does a heading in pence or cents.
+- A cost is rounded half up to four places, and has at most 14 digits before them.
+- A cost with no mark at all is set aside if it's at least 100, and 20 times the median, in a column
+  that mostly has decimals. Writing it as `450.00` lets it through.
+- In a comma-separated file, a cost that would make a decimal with the cell beside it, as in `6,12`,
+  comes through only if the supplier is known to use points.
+- If a file's name or notes speak of retail prices, and no column is headed as retail, the cost
+  column is asked about.
+
+### Corrections
+- A question about any column holds back the whole file. One about the decimal mark holds back only
+  the rows that depend on it.
+- A chosen column is known by its heading, so it may move. Without a heading of its own, it's known
+  by its place, and by how its prices rank among the other columns'.
+- She's asked again if that column goes, or if a new candidate or a note about retail appears.
+- A remembered decimal mark is ignored for a file in which any cost plainly has the other mark. If a
+  file has both, its costs with two readings are set aside, and no answer releases them.
+- Damaged corrections stop every command, and are never overwritten.
