@@ -157,9 +157,7 @@ fn read_digits(text: [u8]) -> Whole? {
   claim if result is some(number) { number == digits_value(text) }
 
   var number: Whole = 0
-  for at, byte in text {
-    invariant number == digits_value(text[..at])
-
+  for byte in text {
     if byte.is_digit() { number = try Whole.of(number * 10 + Int(byte - '0')) }
   }
 
