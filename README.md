@@ -40,8 +40,9 @@ It exits with 0 if there are no questions, 1 if there are some, and 2 if it coul
 
 ## How it decides
 - **The dialect.** Python's `csv.Sniffer` guesses, and `csv.reader` splits, in a sandbox. The guess
-  stands if it gives known headings over rows of one width. Otherwise the other dialects are tried,
-  and the one that puts the most cells in well-shaped rows, under known headings if any, wins.
+  stands if it gives known headings over rows of one width, with no quotes left on them. Otherwise
+  the others are tried, and the one that puts the most cells in well-shaped rows, under known headings
+  if any, wins.
 - **The columns.** Each scores up to 60 for its heading and 40 for its contents, for each field, and
   needs more than 20. The assignment with the best total is taken. A pairing is *too close* if the
   best assignment without it is less than 15 points behind.

@@ -76,10 +76,20 @@ fn Sheet.is_consistent(self) -> Bool {
   @layout.has_known_headings
     and @layout.roles.has(:body)
     and not @layout.roles.any(role => role is :left_out(:misshapen | :broken_quotes | :note))
+    and @still_quoted_count() == 0
 }
 
 // Known headings count most, and then the number of cells that are in well-shaped rows.
-fn Sheet.quality(self) -> (Bool, Int, Bool) {
+fn Sheet.quality(self) -> (Bool, Int, Int, Bool) {
   placed_cells = @layout.roles.count(role => role is :body) * @layout.headings.size
-  (@layout.has_known_headings, placed_cells, @dialect.separator != ",")
+  (@layout.has_known_headings, placed_cells, -@still_quoted_count(), @dialect.separator != ",")
+}
+
+// The wrong quote mark may give the right shapes, but it leaves the real marks around the cells.
+fn Sheet.still_quoted_count(self) -> Int {
+  @rows.sum(row => row.cells.count(cell => is_quoted(cell)))
+}
+
+fn is_quoted(cell: Str) -> Bool {
+  cell.size >= 2 and cell[0] is '"' | '\'' and cell[cell.size - 1] == cell[0]
 }

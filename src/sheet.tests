@@ -35,3 +35,11 @@ test "a file is read even if Sniffer has no guess" {
 test "a file with no table is refused" {
   expect read(each("", "\n\n", "Dear buyer, our list will follow.")) fails NoTable {}
 }
+
+test "the wrong quote mark is put right even when the shapes agree" {
+  guess("\t", "'")
+  expect read("Code\tName\tCost\nA1\tRock 'n' roll\t1\nA2\t\"12\"\" pizza\"\t2").body()
+    == [["A1", "Rock 'n' roll", "1"], ["A2", "12\" pizza", "2"]]
+  guess(",")
+  expect read("Code,Name,Cost\n'A1','Tea',1").body() == [["A1", "Tea", "1"]]
+}
