@@ -57,8 +57,8 @@ It exits with 0 if there are no questions, 1 if there are some, and 2 if it coul
   price, and so not as retail. Reading what a heading means, and what cells look like, is only tested.
 - Nothing is imported from a file whose columns are in doubt.
 - An item's cost is above zero. If its cell ends in a comma and one or two digits, the cost is exactly
-  that decimal, whatever mark is remembered. A cell's last comma is read as thousands only before
-  exactly three digits, and only if you said that the supplier uses points or the cell has another
+  that decimal, whatever mark is remembered. A comma before a cell's last digits is read as thousands
+  only if there are exactly three, and you said that the supplier uses points or the cell has another
   comma. Catching a comma that split a cell in two, or was lost, is only tested.
 - Each line that isn't blank, in a file that's read as a table, is in exactly one row, which is either
   an item or set aside with a reason. The two tables get as many rows as there are of each. Python's
