@@ -174,3 +174,60 @@ test "questions are printed and saved, and can't control the terminal" with scen
     expect read_file("out/questions.txt") == "There are no questions.\n"
   })
 }
+
+test "a second price is asked about, whatever its heading mentions" with scenarios {
+  rival = each(
+    "Trade -30%",
+    "Net after 10%",
+    "Less 30%",
+    "Trade inc delivery",
+    "Trade per kg",
+    "Per Kg",
+    "Buying Group",
+  )
+  with_tool(() => {
+    write_file("in/acme.csv", "Code,Description,Price,{rival}\nA1,Beans,6.00,4.20\n")
+    result = run_command("import in out")
+    expect result.exit_code == 1 and rows_in("prices.csv").is_empty()
+    expect result.stdout.lines() == [
+      "acme.csv: 0 imported, 1 set aside",
+      "",
+      "1. acme.csv: Which column is the cost? More than one could be.",
+      `   "Price": 6.00`,
+      "       pricelist correct in/acme.csv --cost Price",
+      "   \"{rival}\": 4.20",
+      "       pricelist correct in/acme.csv --cost '{rival}'",
+    ]
+  })
+}
+
+test "an answer settles a second price only if she was shown it" with scenarios {
+  with_tool(() => {
+    write_file("in/acme.csv", "Code,Price\nA1,6.00\n")
+    expect run_command("correct in/acme.csv --cost Price").exit_code == 0
+
+    write_file("in/acme.csv", "Code,Price,Trade -30%\nA1,6.00,4.20\n")
+    expect run_command("import in out").exit_code == 1 and costs_from("acme").is_empty()
+    expect run_command("correct in/acme.csv --cost 3").exit_code == 0
+    expect run_command("import in out").exit_code == 0 and costs_from("acme") == ["4.20"]
+  })
+}
+
+test "columns that plainly aren't costs raise no question" with scenarios {
+  file = """
+    Code,Description,Cost,RRP,Net Weight (kg),VAT %,Margin %,ABV %,Discount %,Buying Group
+    G1,Pale ale,21.60,32.40,8.40,20.0,33.3,4.5,2.5,North
+    G2,Stout,24.00,36.00,8.60,20.0,33.3,5.2,2.5,South
+    """
+  with_tool(() => {
+    write_file("in/acme.csv", file)
+    result = run_command("import in out")
+    expect result.exit_code == 0
+      and result.stdout.lines() == [
+        "acme.csv: 2 imported, 0 set aside",
+        `  code = "Code", description = "Description", cost = "Cost"`,
+        "",
+        "There are no questions.",
+      ]
+  })
+}

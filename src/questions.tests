@@ -15,6 +15,17 @@ test "a question shows each candidate's cells, and how to choose it" {
   ]
 }
 
+test "the plainly headed price is listed first, and a retail price isn't listed" {
+  file = "Code;Description;Net after 10%;Price;RRP\nB1;Tea;5,40;6,00;8,99\nB2;Rice;2,70;3,00;4,49"
+  expect asked_about(file) == [
+    "1. Bo's.csv: Which column is the cost? More than one could be.",
+    `   "Price": 6,00 | 3,00`,
+    `       pricelist correct 'in/Bo'\''s.csv' --cost Price`,
+    `   "Net after 10%": 5,40 | 2,70`,
+    `       pricelist correct 'in/Bo'\''s.csv' --cost 'Net after 10%'`,
+  ]
+}
+
 test "with no candidate, every column is shown, and a retail price has a warning" {
   expect asked_about("Code;RRP\nA1;6,00").has(`   "RRP" (a retail price!): 6,00`)
 }
