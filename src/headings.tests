@@ -1,3 +1,7 @@
+import ./columns
+import ./corrections { Corrections }
+import ./mapping
+
 fn all_mean(meaning: Meaning, texts: [Str]) {
   for text in texts { expect (text, read(text).meaning) == (text, meaning) }
 }
@@ -39,4 +43,45 @@ test "a heading may give the unit of money" {
 
 test "no word is in the vocabulary twice" {
   expect vocabulary.size == Kind.all.sum(kind => kind.words.words().count())
+}
+
+// Whether the buyer is asked to choose between "Price" and a column with this heading and cell.
+fn is_offered_as_cost(heading: Str, cell: Str, price: Str = "6.00") -> Bool {
+  all = columns.describe_all(["Code", heading, "Price"], [["A1", cell, price]])
+  :in_doubt(doubts) = mapping.decide(all, false, Corrections {}) else return false
+  doubts.any(doubt => doubt.field is :cost and doubt.candidates.sorted() == [1, 2])
+}
+
+// Each is a way to word a cost, around any other word.
+table Wording | before: Str   | after: Str {
+  reduced     | ""            | " less 30%"
+  discounted  | "Trade -30% " | ""
+  including   | "Trade inc "  | ""
+  net         | "Net after "  | ""
+  rate        | "Per "        | ""
+}
+
+test "no word that's known can hide a cost" {
+  wording = each(Wording.all)
+  (cell, price) = each(("4.20", "6.00"), ("420", "600"), ("4.20/kg", "6.00"))
+  for word, _ in vocabulary {
+    heading = "{wording.before}{word}{wording.after}"
+    expect (heading, is_offered_as_cost(heading, cell, price)) == (heading, true)
+  }
+}
+
+type Cents = Int where 1 <= it <= 1_000_000
+
+test "amounts are asked about if any word of their heading isn't understood" (
+  known: List<u16>,
+  stranger: u8,
+  place: u8,
+  cents: Cents,
+) {
+  all_words = vocabulary.keys()
+  var words = known.map(at => all_words[Int(at) % all_words.size])
+  words.insert(Int(place) % (words.size + 1), "deal{stranger}")
+  heading = words.join(" ")
+  cell = "{cents / 100}.{(cents % 100).zero_pad(2)}"
+  expect (heading, is_offered_as_cost(heading, cell)) == (heading, true)
 }
