@@ -6,8 +6,8 @@
   list gives the heading that each cost came from, and its currency where the file states one.
 
 ## Rules that must always hold
-1. If two columns could both be my cost, I'm asked, and nothing from that file is imported until I
-   answer.
+1. If two columns could both be my cost, I'm asked, whatever other words are in their headings, and
+   nothing from that file is imported until I answer.
 2. A column that's headed as a retail price is never my cost, unless I chose it myself.
 3. A decimal comma never makes something a hundred times dearer. A price that can be read in two
    ways waits until I've said which.
@@ -45,8 +45,15 @@
   that mostly has decimals. Writing it as `450.00` lets it through.
 - In a comma-separated file, a cost that would make a decimal with the cell beside it, as in `6,12`,
   comes through only if the supplier is known to use points.
-- If a file's name or notes speak of retail prices, and no column is headed as retail, the cost
-  column is asked about.
+- If a file's name or notes speak of retail prices, and no column is plainly headed as a retail
+  price, the cost column is asked about.
+- A column holds amounts if at least a quarter of its filled cells are numbers, prices, or prices
+  with a unit, such as `4.20/kg` or `45p`.
+- A column of whole numbers is taken for counts, unless the file's prices are whole too, or its
+  heading is worded like a price, as with "trade", "net", "less", `%` or a leading "per". Under a
+  heading for a pack or an item, the prices must be whole, and the heading must be worded like a
+  price or have an unknown word.
+- The question about the cost lists the plainly headed prices first.
 
 ### Corrections
 - A question about any column holds back the whole file. One about the decimal mark holds back only

@@ -47,14 +47,19 @@ It exits with 0 if there are no questions, 1 if there are some, and 2 if it coul
   needs more than 20. The assignment with the best total is taken. A pairing is *too close* if the
   best assignment without it is less than 15 points behind.
 - **The cost.** No lead is enough. It's taken only if it's plainly headed as a cost or a price, and
-  no other column could be it. A column that's plainly headed as retail isn't a rival.
+  no other column could be it. A column of amounts is a rival unless its whole heading plainly names
+  something else, as `RRP inc VAT`, `Net Weight (kg)` and `Discount %` do. `RRP less 30%`, `Per Kg`
+  and `Buying Group` don't.
 - **The decimal mark.** `12,50` and `1.234,50` have one reading. `1,250` has two, so it waits until
   you've given that supplier's mark.
 
 ## What's proved
 - A cost column is never settled while another column shows a price that could be yours, unless
-  you've chosen between those two before. Unless you chose it, its heading reads as a cost or a plain
-  price, and so not as retail. Reading what a heading means, and what cells look like, is only tested.
+  you've chosen between those two before. That covers any column in which a quarter of the filled
+  cells are prices with decimals or a currency, unless its whole heading names something else. Unless
+  you chose it, the cost's heading reads as a cost or a plain price, and so not as retail. Reading
+  what a heading names or means, and what cells look like, is only tested. So is asking about whole
+  numbers, or cells such as `4.20/kg`, under a heading that doesn't say cost or price.
 - Nothing is imported from a file whose columns are in doubt.
 - An item's cost is above zero. If its cell ends in a comma and one or two digits, the cost is exactly
   that decimal, whatever mark is remembered. A comma before a cell's last digits is read as thousands

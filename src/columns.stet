@@ -13,13 +13,23 @@ pub table Field | label: Str    | is_required: Bool {
 }
 
 // What a cell that isn't blank looks like.
-pub type Look = money | small_number | number | barcode | pack | currency | code | words
+pub type Look =
+  | money
+  | unit_price
+  | small_number
+  | number
+  | barcode
+  | pack
+  | currency
+  | code
+  | words
 
 pub data Column {
   title: Text,
   key: Text,  // What a correction knows it by.
   heading: Heading,
-  looks: List<Look>,  // There's one for each cell that isn't blank.
+  rules_out_cost: Bool,  // Its whole heading plainly names something else.
+  looks: List<Look>,     // There's one for each cell that isn't blank.
   distinct_count: Size,
   has_digits: Bool,
   samples: List<Text>,
@@ -42,6 +52,7 @@ pub fn describe(title: Str, cells: [Text]) -> Column {
     title,
     key: unicode.lower(title),
     heading: headings.read(title),
+    rules_out_cost: headings.rules_out_cost(title),
     looks: filled.map(cell => look_of(cell)),
     distinct_count: distinct.size,
     has_digits: filled.any(cell => has_digit(cell)),
@@ -71,6 +82,9 @@ fn unique_key(all: [Column], at: Size) -> Text {
 pub fn Column.label(self, at: Size) -> Text {
   if @title.is_empty() { "column {at + 1}" } else { "\"{@title}\"" }
 }
+
+// "RRP less 30%" and "Retail barcode" only mention retail.
+pub fn Column.is_retail_price(self) -> Bool { @heading.meaning is :retail and @rules_out_cost }
 
 // A column whose heading means something else scores nothing, whatever is in it.
 pub fn Column.score(self, field: Field) -> Score {
@@ -119,9 +133,21 @@ fn look_of(cell: Str) -> Look {
   }
 
   if money.read_price(cell) is not none { return :money }
+  if is_unit_price(cell) { return :unit_price }
   if money.Currency.named(cell) is not none { return :currency }
   if is_pack(cell) { return :pack }
   if has_digit(cell) and not cell.has(' ') { :code } else { :words }
+}
+
+// Such as "4.20/kg", "£4 each" or "45p", which is an amount though it can't be imported. "12/case"
+// and "6/400g" are packs.
+fn is_unit_price(cell: Str) -> Bool {
+  if cell.strip_suffix("p") is some(pence) and money.read_price(pence) is not none { return true }
+  ["/", " per ", " ea"].any(unit => {
+    cell.cut_text(unit) is (amount, some(_))
+      and money.read_price(amount) is not none
+      and amount.trim().to_u64() is none
+  })
 }
 
 // Such as "12 x 400g", "case of 6" or "each". "X100" and "M-12" are codes.

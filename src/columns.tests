@@ -2,6 +2,10 @@ test "what cells look like" {
   (cell, look) = each(
     ("4,50", Look.money),
     ("£4", Look.money),
+    ("4.20/kg", Look.unit_price),
+    ("£4 each", Look.unit_price),
+    ("45p", Look.unit_price),
+    ("12/case", Look.pack),
     ("12", Look.small_number),
     ("007", Look.number),
     ("5012345678900", Look.barcode),

@@ -3,6 +3,8 @@ import text_search
 import unicode
 import ./money { Currency }
 
+// What a column is most likely to be. One word can decide that, so it takes `rules_out_cost` to say
+// that a column isn't the cost.
 pub type Meaning =
   | code
   | description
@@ -14,12 +16,13 @@ pub type Meaning =
   | price           // It's a price, with nothing to suggest that it isn't hers: "Unit price".
   | doubtful_price  // It's a price with a qualification: "List price" or "Cost inc VAT".
   | retail
-  | other  // It's known to be none of these: "Weight".
+  | other  // It mentions something that's none of these: "Weight" or "Less 30%".
   | unknown
 
 pub data Heading {
   meaning: Meaning,
-  is_plain: Bool,  // Every word of it is in the vocabulary.
+  is_plain: Bool,        // Every word of it is in the vocabulary.
+  hints_at_price: Bool,  // It's worded like one, even without "price": "Less 30%" or "Per kg".
   currency: Currency?,
   is_in_pence: Bool,
 }
@@ -46,6 +49,46 @@ table Kind | words: Str {
   month    | "jan feb mar apr may jun jul aug sep sept oct nov dec january february march april june july august september october november december"
 }
 
+// The things that a heading can plainly name, other than a cost. It has to have one of the `names`,
+// and no other words but that subject's `companions`. Leaving a word out of here costs the buyer
+// one question, but a wrong word may get the wrong price imported.
+table Subject | names: Str                              | companions: Str {
+  retail      | Kind.retail.words                       | retail_companions
+  case_retail | "rrp srp msrp mrp rsp uvp pvp"          | "{retail_companions} case pack outer"
+  weight      | "weight wt gewicht poids volume"        | weight_companions
+  tax         | Kind.tax.words                          | "% code"
+  margin      | "margin por"                            | "% net gross profit your"
+  percentage  | "% abv"                                 | percentage_companions
+  stock       | "{Kind.quantity.words} moq"             | "in on hand level available free min minimum order"
+  charge      | "deposit delivery"                      | ""
+  date        | "date"                                  | "delivery start end effective expiry"
+  range       | "brand category commodity origin"       | "product item group name code id country of"
+  remark      | "note notes comments"                   | ""
+  name        | Kind.name.words                         | Kind.item.words
+  code        | "{Kind.code.words} {Kind.number.words}" | code_companions
+  barcode     | "barcode code ean ean13 gtin upc"       | "bar case pack outer item product"
+  currency    | Kind.currency.words                     | "code"
+}
+
+const retail_companions = """
+  price prices preis prix prijs precio prezzo £ € $ gbp eur usd chf p pence in value
+  ex exc excl excluding inc incl including inkl zzgl ht ttc brutto vat tax mwst mw st tva btw
+  selling sale sales shelf list new old current our your supplier manufacturer manufacturers s
+  """
+
+const weight_companions = """
+  net nett netto gross brut brutto drained average total case pack outer item product
+  in kg g lb lbs oz l ml cl litres m3
+  """
+
+const percentage_companions =
+  "alcohol alc vol discount disc rabatt remise markup vat tax mwst mw st ust tva btw rate"
+
+const code_companions = "{Kind.item.words} stock order cat catalogue supplier our your"
+
+// What something may be given for each of, as in "Weight per case".
+const per_units = "unit each item case pack outer bottle kg l litre"
+
 const vocabulary: Map<Text, Kind> = build_vocabulary()
 
 fn build_vocabulary() -> Map<Text, Kind> {
@@ -64,9 +107,30 @@ pub fn read(text: Str) -> Heading {
   Heading {
     meaning: meaning_of(kinds, is_plain),
     is_plain,
+    hints_at_price: kinds.has(:trade)
+      or words.any(word => word is "%" | "less")
+      or words.first() == "per",
     currency: words.filter_map(word => Currency.named(word)).first(),
     is_in_pence: words.any(word => word is "pence" | "cent" | "cents") or words.last() == "p",
   }
+}
+
+// Whether a heading, taken as a whole, plainly names something that isn't a cost.
+pub fn rules_out_cost(text: Str) -> Bool { Subject.all.any(subject => subject.is_named_by(text)) }
+
+// What follows "per" or a slash is never the subject: "Price per retail unit" is a cost.
+fn Subject.is_named_by(self, text: Str) -> Bool {
+  words = words_of(text.replace("/", " per "))
+  per = words.find_where(word => word == "per") else words.size
+  words[..per].any(word => @is_name(word))
+    and words[..per].all(word => @is_name(word) or @is_companion(word))
+    and words[per..].all(word => word == "per" or @is_name(word) or per_units.words().has(word))
+}
+
+fn Subject.is_name(self, word: Str) -> Bool { @names.words().has(word) }
+
+fn Subject.is_companion(self, word: Str) -> Bool {
+  @companions.words().has(word) or word is "unit" | "each" or is_month(word) or is_year(word)
 }
 
 // Whether a note, such as "All prices are RRP", speaks of retail prices.

@@ -35,6 +35,53 @@ test "headings for other things" {
   all_mean(:unknown, ["", "Promo", "Inc VAT", "Each", "Aisle"])
 }
 
+test "a whole heading that plainly names something else rules out a cost" {
+  text = each(
+    "RRP inc VAT",
+    "Recommended selling price (£)",
+    "UVP inkl. MwSt",
+    "Case RRP",
+    "RRP/kg",
+    "Retail price per unit",
+    "RRP Jan 2027",
+    "Weight",
+    "Net Weight (kg)",
+    "Weight per case",
+    "VAT %",
+    "MwSt %",
+    "Margin %",
+    "ABV %",
+    "Discount %",
+    "Qty in stock",
+    "Deposit",
+    "Art.-Nr.",
+    "Order code",
+    "Bar code",
+  )
+  expect rules_out_cost(text)
+}
+
+test "known words that add up to something else don't" {
+  text = each(
+    "",
+    "Kg",
+    "/kg",
+    "Net kg",
+    "Group",
+    "Per SKU",
+    "Net of margin",
+    "RRP - margin",
+    "Discount 30%",
+    "Trade %",
+    "Net no VAT",
+    "Inc delivery",
+    "Qty 10+",
+    "Price/retail unit",
+    "Retail pack price",
+  )
+  expect not rules_out_cost(text)
+}
+
 test "a heading may give the unit of money" {
   expect read("Cost (€)").currency == :euro and read("Cost").currency is none
   expect read("Cost (p)").is_in_pence and read("Price in cents").is_in_pence

@@ -38,16 +38,16 @@ pub type Verdict = settled(Mapping) | in_doubt(List<Doubt>)
 
 type Decision = use(Size?) | ask(Cause)
 
-// A column that a buyer would take for some price other than the retail one.
+// A column that a buyer would take for some price other than the retail one. Whatever a heading is
+// taken to mean, only the whole of it can excuse a column of amounts.
 spec fn shows_a_price(column: Column) -> Bool {
+  has_amounts =
+    column.looks.has(:money) and column.looks.count(look => look is :money) * 4 >= column.looks.size
   match column.heading.meaning {
     :cost => true
     :price | :doubtful_price => column.has_digits
-    :unknown | :pack | :item => {
-      column.looks.has(:money)
-        and column.looks.count(look => look is :money) * 4 >= column.looks.size
-    }
-    :code | :description | :barcode | :currency | :retail | :other => false
+    :unknown | :pack | :item => has_amounts
+    else => has_amounts and not column.rules_out_cost
   }
 }
 
@@ -140,7 +140,7 @@ fn decide_cost(all: [Column], pick: Pick?, has_retail_note: Bool, known: Correct
   }
 
   // A note about retail prices is explained if they have a column of their own.
-  if has_retail_note and not all.any(column => column.heading.meaning is :retail) {
+  if has_retail_note and not all.any(column => column.is_retail_price()) {
     return :ask(:retail_note)
   }
 
@@ -159,17 +159,29 @@ fn decide_other(field: Field, all: [Column], pick: Pick?, recall: Recall) -> Dec
   :ask(if candidates(field, all).size > 1 { :several } else { :unclear })
 }
 
-// "Case" and "Item" can head a price too. Whole numbers under an unknown heading are taken for
-// counts, unless the file has no prices with decimals.
+// "Case" and "Item" can head a price too.
 fn could_be_cost(column: Column, all: [Column]) -> Bool {
-  numbers = column.looks.count(look => look is :money | :small_number | :number)
-  is_numeric = numbers > 0 and numbers * 4 >= column.looks.size
   match column.heading.meaning {
     :cost => true
     :price | :doubtful_price => column.has_digits
-    :pack | :item => is_numeric and column.looks.has(:money)
-    :unknown => is_numeric and (column.looks.has(:money) or not has_decimal_prices(all))
-    :code | :description | :barcode | :currency | :retail | :other => false
+    :unknown | :pack | :item => holds_amounts(column, all)
+    :code | :description | :barcode | :currency | :retail | :other =>
+      not column.rules_out_cost and holds_amounts(column, all)
+  }
+}
+
+fn holds_amounts(column: Column, all: [Column]) -> Bool {
+  numbers = column.looks.count(look => look is :money | :unit_price | :small_number | :number)
+  if numbers == 0 or numbers * 4 < column.looks.size { return false }
+  if column.looks.has(:money) or column.looks.has(:unit_price) { return true }
+
+  // Whole numbers are taken for counts, unless the heading or the other prices suggest otherwise.
+  // It takes both under a heading such as "Case", where a count is what's expected.
+  heading = column.heading
+  if heading.meaning is :pack | :item {
+    (heading.hints_at_price or not heading.is_plain) and not has_decimal_prices(all)
+  } else {
+    heading.hints_at_price or not has_decimal_prices(all)
   }
 }
 
@@ -183,14 +195,14 @@ fn is_candidate(field: Field, column: Column, all: [Column]) -> Bool {
   if field is :cost { could_be_cost(column, all) } else { column.score(field) > pass_mark }
 }
 
-// The likeliest is first.
+// The likeliest is first, and for the cost that's one that's plainly headed as a price.
 fn candidates(field: Field, all: [Column]) -> List<Size> {
   var found = List<Size>()
   for at, column in all {
     if is_candidate(field, column, all) { found.push(at) }
   }
 
-  found.sorted_by(at => -all[at].score(field))
+  found.sorted_by(at => (all[at].heading.meaning is not :cost | :price, -all[at].score(field)))
 }
 
 // What a choice for this field is a choice among.

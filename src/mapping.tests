@@ -42,6 +42,28 @@ test "whole numbers are rivals only where prices are whole" {
     == asks(:cost, :several, [1, 2])
 }
 
+test "whole numbers are rivals under a heading that's worded like a price" {
+  rival = each("Trade -30%", "Less 30%", "Per Kg", "RRP less discount", "Net no discount")
+  expect verdict_on(["Code;{rival};Price", "A1;7;10.00"]) == asks(:cost, :several, [2, 1])
+}
+
+test "words, counts and codes aren't rivals for a word in their heading" {
+  (heading, cell) = each(
+    ("Buying Group", "Tier 2"),
+    ("Trade name", "7 Up"),
+    ("Purchase date", "06/01/2027"),
+    ("Retail barcode", "5012345678900"),
+    ("Trade pack", "12"),
+    ("Delivery days", "3"),
+  )
+  expect verdict_on(["Code;{heading};Price", "A1;{cell};6.00"]) is :settled(Mapping { cost: 2, .. })
+  expect verdict_on(["Item no;Case qty;Stock;Price", "1001;12;40;600"]) is :settled(_)
+}
+
+test "a plainly headed price is offered first, however it scores" {
+  expect verdict_on(["Code;List price;Price", "A1;6.50;4"]) == asks(:cost, :several, [2, 1])
+}
+
 test "a lone price is asked about if it may not be hers" {
   expect verdict_on(["Code;{each("List price", "")}", "A1;4.50"]) == asks(:cost, :unclear, [1])
   expect verdict_on(["Code;RRP", "A1;4.50"]) == asks(:cost, :missing, [])
@@ -50,6 +72,8 @@ test "a lone price is asked about if it may not be hers" {
 test "a note about retail prices is asked about, unless they have a column" {
   expect verdict_on(["Code;Price", "A1;4.50"], true) == asks(:cost, :retail_note, [1])
   expect verdict_on(["Code;Price;RRP", "A1;4.50;6.00"], true) is :settled(_)
+  expect verdict_on(["Code;Price;Retail barcode", "A1;4.50;5012345678900"], true)
+    == asks(:cost, :retail_note, [1])
 }
 
 test "other fields are asked about when it's close" {

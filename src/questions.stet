@@ -72,11 +72,7 @@ fn about_column(file: Intake, doubt: Doubt, command: Str) -> Question {
   var details = List<Text>()
   for at in shown {
     column = file.columns[at]
-    warning = if field is :cost and column.heading.meaning is :retail {
-      " (a retail price!)"
-    } else {
-      ""
-    }
+    warning = if field is :cost and column.is_retail_price() { " (a retail price!)" } else { "" }
 
     details.push("{column.label(at)}{warning}: {samples_of(column)}")
     details.push("    {command} --{field.name} {shlex.quote(answers.name_for(file.columns, at))}")

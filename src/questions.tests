@@ -28,6 +28,7 @@ test "the plainly headed price is listed first, and a retail price isn't listed"
 
 test "with no candidate, every column is shown, and a retail price has a warning" {
   expect asked_about("Code;RRP\nA1;6,00").has(`   "RRP" (a retail price!): 6,00`)
+  expect asked_about("Code;RRP less 30%\nA1;4,20").has(`   "RRP less 30%": 4,20`)
 }
 
 test "a field that may be absent can be answered with none" {
