@@ -231,3 +231,67 @@ test "columns that plainly aren't costs raise no question" with scenarios {
       ]
   })
 }
+
+const net_and_list = "Code,Net Price,Price\nA1,4.00,6.00\n"
+const no_sender = "its name doesn't say who sent it"
+
+test "files whose names don't say who sent them are set aside, and asked about" with scenarios {
+  with_tool(() => {
+    write_file("new/Acme price list Jan 2027.csv", "Code,Description,Cost\nA1,Beans,4.50\n")
+    write_file("new/Price list (1).csv", "Code,Net Price,Price\nB1,7.00,9.00\n")
+    write_file("new/Price list.csv", net_and_list)
+    result = run_command("import new out")
+    request = "Can you put the supplier's name in it?"
+    expect result.exit_code == 1
+      and result.stdout.lines() == [
+        "Acme price list Jan 2027.csv: 1 imported, 0 set aside",
+        `  code = "Code", description = "Description", cost = "Cost"`,
+        "Price list (1).csv: not read, because {no_sender}",
+        "Price list.csv: not read, because {no_sender}",
+        "",
+        "1. Price list (1).csv: This wasn't read, because {no_sender}. {request}",
+        "",
+        "2. Price list.csv: This wasn't read, because {no_sender}. {request}",
+      ]
+    expect rows_in("set-aside.csv")[1..]
+      == ["Price list (1).csv,all,{no_sender},", "Price list.csv,all,{no_sender},"]
+  })
+}
+
+test "nothing is remembered for a file whose name doesn't say who sent it" with scenarios {
+  with_tool(() => {
+    write_file("in/prices.csv", net_and_list)
+    expect run_command("correct in/prices.csv {each("--cost Price", "--decimal comma")}")
+      == CommandResult {
+        exit_code: 2,
+        stderr: "pricelist: prices.csv wasn't read, because {no_sender}\n",
+      }
+
+    expect read_file(memory_file) is none
+  })
+}
+
+test "what's remembered under such a name isn't used, and can be forgotten" with scenarios {
+  with_tool(() => {
+    write_file("in/acme.csv", net_and_list)
+    expect run_command("correct in/acme.csv --cost Price").exit_code == 0
+    saved = read_file(memory_file) else panic("the correction was saved")
+    write_file(memory_file, saved.replace("acme", "price"))
+
+    write_file("new/Price list (1).csv", net_and_list)
+    expect run_command("import new out").exit_code == 1 and rows_in("prices.csv").is_empty()
+    expect run_command("forget price").exit_code == 0
+  })
+}
+
+test "a file that can't be read anyway keeps that reason, whatever its name" with scenarios {
+  (contents, reason) = each(
+    ("PK\u{0}", "it isn't a text file (save a workbook as CSV first)"),
+    ("Dear buyer", "no table of prices was found in it"),
+  )
+  with_tool(() => {
+    write_file("in/prices.csv", contents)
+    expect run_command("import in out").stdout.lines().last()
+      == "1. prices.csv: This wasn't read, because {reason}. Can you replace it, or move it away?"
+  })
+}
