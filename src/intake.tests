@@ -128,3 +128,55 @@ test "a damaged file is read or refused, with no panic" (position: u16, new_byte
   if new_byte is some(byte) { file[at] = byte } else { file.truncate(at) }
   _ = take_in("acme.csv", file) catch e { expect e is not rows.NotSplit(_) }
 }
+
+// What any supplier might put in a file's name.
+table Filler        | text: Str {
+  price             | "Price"
+  prices            | "PRICES"
+  list              | "list"
+  pricelist         | "PriceList"
+  duplicate         | "Copy"
+  last              | "(final)"
+  year              | "2027"
+  month             | "March"
+  year_first        | "2027-01"
+  iso_date          | "2027-01-06"
+  compact_date      | "20270106"
+  compact_month     | "202701"
+  day_first         | "06.01.2027"
+  compact_day_first | "06012027"
+  short_date        | "6-1-27"
+  month_first       | "01-2027"
+  spelled_date      | "6 Jan 2027"
+  ordinal_date      | "21st January"
+  joined_date       | "Jan2027"
+  version           | "v2"
+  minor_version     | "V1.2"
+  spelled_version   | "version 3"
+  download_copy     | "(1)"
+  joined_copy       | "list(1)"
+  bare_copy         | "copy 2"
+}
+
+table Gap    | text: Str {
+  space      | " "
+  dash       | " - "
+  underscore | "_"
+  comma      | ", "
+}
+
+test "a file is read only if a word of its name could be the supplier's" (
+  first: Filler,
+  rest: List<Filler>,
+  gap: Gap,
+  place: u8,
+) {
+  set_time_limit(120s)
+  file = "Code,Cost\nA1,4.50\n"
+  var words = ([first] + rest).map(filler => Text(filler.text))
+  supplier = take_in("{words.join(gap.text)}.csv", file).supplier catch _ { "nobody" }
+  expect supplier == "nobody"
+
+  words.insert(Int(place) % (words.size + 1), "Acme")
+  expect take_in("{words.join(gap.text)}.csv", file).supplier.contains("acme")
+}
