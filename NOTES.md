@@ -1,9 +1,7 @@
 # Notes
 
 ## Open questions about the spec
-- **Who is the supplier?** The spec doesn't say, so it's taken from the file's name.
-- **Is a cost for the pack or for one unit, and in which currency?** Nothing is converted. The price
-  list gives the heading that each cost came from, and its currency where the file states one.
+None.
 
 ## Rules that must always hold
 1. If two columns could both be my cost, I'm asked, whatever other words are in their headings, and
@@ -15,11 +13,17 @@
 5. What I correct is remembered for that supplier, and is never used for another one, or for a
    choice that I wasn't shown.
 6. My suppliers' files are never changed.
+7. Nothing is imported from, or remembered for, a file whose name is only dates, versions and words
+   for a price list.
 
 ## Other rules
 ### Files
 - Every file directly in the folder is read, apart from those whose names start with a dot. A
   workbook, a PDF, a subfolder or a file with no table is set aside whole, with a question.
+- In a name with no supplier in it, a date may be written as in `6 Jan 2027`, `6-1-27`, `060127` or
+  `Jan2027`, and a number of one or two digits is a version or a copy, as in `Price list 2`. Any other
+  number is taken for a supplier, and so is one that starts the name and isn't a date, as in `7-11`.
+- A file that can't be read is reported as that, whatever its name.
 - A file may be in UTF-8, Windows-1252, or UTF-16 with a byte-order mark. Its separator may be a
   comma, a semicolon, a tab, `|`, `~` or `:`. Columns that are lined up with spaces aren't read.
 - An empty folder is refused, and so is an output folder that's inside the suppliers' one.
@@ -38,6 +42,7 @@
   through. If not, none does, even if one file is newer.
 
 ### Costs
+- A cost stays as the supplier quotes it. Nothing is converted between packs, units or currencies.
 - A cost may have one of £, €, $, GBP, EUR, USD or CHF beside it. Anything else, such as `45p`,
   `4.50/kg` or a minus sign, sets the row aside, as does a heading in pence or cents.
 - A cost is rounded half up to four places, and has at most 14 digits before them.
@@ -63,4 +68,6 @@
 - She's asked again if that column goes, or if a new candidate or a note about retail appears.
 - A remembered decimal mark is ignored for a file in which any cost plainly has the other mark. If a
   file has both, its costs with two readings are set aside, and no answer releases them.
+- What's saved under a name with no supplier in it, such as `price`, is never used, but `forget`
+  can drop it.
 - Damaged corrections stop every command, and are never overwritten.

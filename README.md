@@ -36,6 +36,11 @@ Corrections are remembered for the supplier, which is the file's name without it
 `Delmas 2027-02.csv` is `delmas` too. They're in `~/.local/share/pricelist/corrections.json`, or
 under `$XDG_DATA_HOME` if that's set.
 
+A name that has only dates, versions, copy numbers and words for a price list, such as
+`Price list (1).csv`, doesn't say who sent the file. It's set aside, and can't be corrected, until you
+put the supplier's name in it. Any other name that two suppliers share, such as `export.csv` or
+`Copy of prices.csv`, is taken for one supplier, so you have to rename those yourself.
+
 It exits with 0 if there are no questions, 1 if there are some, and 2 if it couldn't do the job.
 
 ## How it decides
@@ -73,7 +78,8 @@ It exits with 0 if there are no questions, 1 if there are some, and 2 if it coul
 
 ## What's only tested
 The rest: decoding, choosing the dialect, finding the table, the scores, the assignment (against
-trying every one), naming suppliers, finding repeats, the text that's written, and how the proved
-steps are joined up. So are saving corrections through a crash, and two commands at once. The
-program's limits, enforced as it runs, let it write only to the output folder and its corrections.
+trying every one), naming suppliers and refusing a name that gives none, finding repeats, the text
+that's written, and how the proved steps are joined up. So are saving corrections through a crash,
+and two commands at once. The program's limits, enforced as it runs, let it write only to the output
+folder and its corrections.
 A file of 300,000 rows takes about 5 seconds and 460 MB.

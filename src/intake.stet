@@ -37,6 +37,7 @@ pub fn take_in(file: Str, contents: [u8], memory: Memory = Memory {}) -> Intake 
     every entry in result.entries { entry.fate is :set_aside(_) }
   }
 
+  // The contents come first, so that a file that can't be read is reported as that.
   read = sheet.read(contents)
   supplier = suppliers.name_from(file)
   all = columns.describe_all(read.layout.headings, read.body())

@@ -18,6 +18,7 @@ import ./repeats
 import ./report { Unread }
 import ./rows
 import ./sheet
+import ./suppliers
 
 // Turns a folder of suppliers' price files into one price list.
 type Command =
@@ -179,9 +180,14 @@ fn take_in_file(path: Path, name: Str, memory: Memory) -> Intake fails Unread {
       lines.NotText(_) => "it isn't a text file (save a workbook as CSV first)"
       rows.NotSplit(_) => "Python couldn't split it into rows"
       sheet.NoTable(_) => "no table of prices was found in it"
+      suppliers.Unnamed(_) => "its name doesn't say who sent it"
     }
 
-    fail Unread { file: name, reason }
+    fail Unread {
+      file: name,
+      reason,
+      remedy: if e is suppliers.Unnamed(_) { :rename } else { :replace },
+    }
   }
 }
 

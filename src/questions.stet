@@ -5,7 +5,7 @@ import ./columns { Column, Field }
 import ./intake { Entry, Intake }
 import ./items { Reason }
 import ./mapping { Doubt }
-import ./report { Unread }
+import ./report { Remedy, Unread }
 
 // `details` are the lines below the question.
 pub data Question { file: Text, text: Text, details: List<Text> = [] }
@@ -48,8 +48,13 @@ pub fn gather(
 
   all + unread.map(each => Question {
     file: each.file,
-    text: "This wasn't read, because {each.reason}. Can you replace it, or move it away?",
+    text: "This wasn't read, because {each.reason}. {request_for(each.remedy)}",
   })
+}
+
+table request_for(remedy: Remedy) -> Str {
+  :replace => "Can you replace it, or move it away?"
+  :rename  => "Can you put the supplier's name in it?"
 }
 
 fn about_column(file: Intake, doubt: Doubt, command: Str) -> Question {

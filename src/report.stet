@@ -4,8 +4,10 @@ import ./columns { Field }
 import ./intake { Entry, Intake }
 import ./money
 
-// Something in the folder that couldn't be read as a table at all.
-pub data Unread { file: Text, reason: Text }
+// Something in the folder that's set aside whole.
+pub data Unread { file: Text, reason: Text, remedy: Remedy }
+
+pub type Remedy = replace | rename
 
 data Tables { prices: List<List<Text>>, set_aside: List<List<Text>> }
 

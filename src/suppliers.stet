@@ -2,6 +2,9 @@
 import unicode
 import ./headings
 
+// A file's name has nothing in it but what any supplier might put there.
+pub data Unnamed {}
+
 // Drops the extension, a date at the start, and dates and words such as "prices" at the end. It
 // keeps anything else, since mixing up two suppliers is worse than asking a question twice.
 pub fn name_from(file_name: Str) -> Text {
@@ -10,13 +13,73 @@ pub fn name_from(file_name: Str) -> Text {
   all_words = unicode
     .split_where(lower, char => char is ' ' | '-' | '_' | '.')
     .filter(word => not word.is_empty())
+  if names_nobody(all_words) { fail Unnamed {} }
 
   var words = all_words[leading_date_size(all_words)..]
-  if words.is_empty() { return all_words.join(" ") }
   loop {
     dropped = trailing_noise_size(words)
     if dropped == 0 or dropped >= words.size { return words.join(" ") }
     words = words[..words.size - dropped]
+  }
+}
+
+// Whether there are only dates, versions, copy numbers and words for a price list. This knows more
+// ways to write them than `name_from` drops, since refusing a file can't mix up two suppliers.
+fn names_nobody(words: [Str]) -> Bool {
+  pieces = words.flat_map(word => pieces_of(word))
+
+  // A small number is a day, a version or a copy, unless the name starts with it, as "7-11" does.
+  if words.first() is some(first) and first[0].is_digit() and is_small_number(pieces[0]) {
+    if not starts_with_date(pieces) { return false }
+  }
+
+  for at, piece in pieces {
+    is_filler = is_noise(piece)
+      or is_small_number(piece)
+      or is_run_together_date(piece)
+      or (is_ordinal_ending(piece) and at > 0 and is_small_number(pieces[at - 1]))
+      or (piece is "v" | "ver" | "version" | "rev" and pieces.get(at + 1)?.to_u64() is not none)
+    if not is_filler { return false }
+  }
+
+  true
+}
+
+// "list(1)" is list and 1, and "jan2027," is jan and 2027.
+fn pieces_of(word: Str) -> List<Text> {
+  if is_noise(word) { return [word] }
+  unicode
+    .split_where(
+      word,
+      char => char.is_space() or char is '(' | ')' | '[' | ']' | ',' | '+' | '–' | '—',
+    )
+    .flat_map(part => {
+      chars = part.char_list()
+      chars.chunks_by(char => char.is_digit()).map(run => Text.from_chars(run))
+    })
+}
+
+// For pieces that start with a small number: "6 Jan", "6th Jan", "6-1-27", "01-2027" or "06.01".
+fn starts_with_date(pieces: [Text]) -> Bool {
+  match pieces {
+    [day, month, ..] if headings.is_month(month) => is_day(day)
+    [_, ending, month, ..] if is_ordinal_ending(ending) => headings.is_month(month)
+    [_, month, year, ..]
+      if is_small_number(month) and (is_two_digits(year) or headings.is_year(year)) => true
+    [month, year, ..] if headings.is_year(year) => is_month_number(month)
+    [day, month, ..] => is_two_digits(day) and is_month_number(month)
+    else => false
+  }
+}
+
+// Such as 202701, 060127 or 06012027.
+fn is_run_together_date(word: Str) -> Bool {
+  if word.to_u64() is none { return false }
+  match word.size {
+    6 => (headings.is_year(word[..4]) and is_month_number(word[4..]))
+      or (is_day(word[..2]) and is_month_number(word[2..4]))
+    8 => headings.is_year(word[4..])
+    else => false
   }
 }
 
@@ -55,6 +118,14 @@ fn is_noise(word: Str) -> Bool {
     or is_download_copy
 }
 
+fn is_small_number(word: Str) -> Bool { word.size <= 2 and word.to_u64() is not none }
+
+fn is_day(word: Str) -> Bool { word.to_u64() is some(1..=31) }
+
+fn is_month_number(word: Str) -> Bool { word.size == 2 and word.to_u64() is some(1..=12) }
+
+fn is_ordinal_ending(word: Str) -> Bool { word is "st" | "nd" | "rd" | "th" }
+
 fn is_two_digits(word: Str) -> Bool { word.size == 2 and word.to_u64() is not none }
 
 fn is_compact_date(word: Str) -> Bool {
@@ -80,6 +151,30 @@ test "other words and numbers tell suppliers apart" {
   expect name_from("Müller.csv") == "müller"
 }
 
-test "a name that's nothing else is kept" {
-  expect name_from("prices.csv") == "prices" and name_from("2027-01.csv") == "2027 01"
+test "a name that's nothing else gives no supplier" {
+  file_name = each(
+    "prices.csv",
+    "2027-01.csv",
+    "prices Jan 2027 v2.csv",
+    "Price list 2.csv",
+    "060127.csv",
+    "_.csv",
+  )
+  expect name_from(file_name) fails Unnamed {}
+}
+
+test "a supplier may be named by a number, or by a word that's like filler" {
+  (file_name, supplier) = each(
+    ("Price Brothers.csv", "price brothers"),
+    ("3663 prices.csv", "3663"),
+    ("Prices 40213.csv", "prices 40213"),
+    ("7-11.csv", "7 11"),
+    ("24 2027-01.csv", "24"),
+    ("42 Jan 2027.csv", "42"),
+    ("1st prices.csv", "1st"),
+    ("TH prices.csv", "th"),
+    ("V prices.csv", "v"),
+    ("Acme(1).csv", "acme(1)"),
+  )
+  expect name_from(file_name) == supplier
 }
