@@ -81,8 +81,10 @@ const weight_companions = """
   in kg g lb lbs oz l ml cl litres m3
   """
 
-const percentage_companions =
-  "alcohol alc vol discount disc rabatt remise markup vat tax mwst mw st ust tva btw rate"
+const percentage_companions = """
+  alcohol alc vol discount disc rabatt remise markup gross profit gp
+  vat tax mwst mw st ust tva btw rate
+  """
 
 const code_companions = "{Kind.item.words} stock order cat catalogue supplier our your"
 

@@ -50,6 +50,8 @@ test "a whole heading that plainly names something else rules out a cost" {
     "VAT %",
     "MwSt %",
     "Margin %",
+    "GP %",
+    "Gross profit %",
     "ABV %",
     "Discount %",
     "Qty in stock",
