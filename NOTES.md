@@ -52,8 +52,8 @@ None.
   comes through only if the supplier is known to use points.
 - If a file's name or notes speak of retail prices, and no column is plainly headed as a retail
   price, the cost column is asked about.
-- A column holds amounts if at least a quarter of its filled cells are numbers, prices, or prices
-  with a unit, such as `4.20/kg` or `45p`.
+- A column holds amounts if even one of its cells is a number, a price, or a price with a unit, such
+  as `4.20/kg` or `45p`. So one `0.75` among the packs under `Size` raises the question.
 - A column of whole numbers is taken for counts, unless the file's prices are whole too, or its
   heading is worded like a price, as with "trade", "net", "less", `%` or a leading "per". Under a
   heading for a pack or an item, the prices must be whole, and the heading must be worded like a

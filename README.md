@@ -60,11 +60,11 @@ It exits with 0 if there are no questions, 1 if there are some, and 2 if it coul
 
 ## What's proved
 - A cost column is never settled while another column shows a price that could be yours, unless
-  you've chosen between those two before. That covers any column in which a quarter of the filled
-  cells are prices with decimals or a currency, unless its whole heading names something else. Unless
+  you've chosen between those two before. That covers any column in which even one
+  cell is a price with decimals, a currency or a unit, unless its whole heading names something else. Unless
   you chose it, the cost's heading reads as a cost or a plain price, and so not as retail. Reading
   what a heading names or means, and what cells look like, is only tested. So is asking about whole
-  numbers, or cells such as `4.20/kg`, under a heading that doesn't say cost or price.
+  numbers under a heading that isn't worded like a price.
 - Nothing is imported from a file whose columns are in doubt.
 - An item's cost is above zero. If its cell ends in a comma and one or two digits, the cost is exactly
   that decimal, whatever mark is remembered. A comma before a cell's last digits is read as thousands

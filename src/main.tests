@@ -295,3 +295,19 @@ test "a file that can't be read anyway keeps that reason, whatever its name" wit
       == "1. prices.csv: This wasn't read, because {reason}. Can you replace it, or move it away?"
   })
 }
+
+test "a second price is asked about, however few rows have one" with scenarios {
+  (rival, filler) = each(("Trade -30%", "POA"), ("Promo", "-"), ("Promo", ""))
+  offers = ["4.20", "4.30"] + List.filled(10, filler)
+  lines = List.filled_by(offers.size, at => "A{at},6.00,{offers[at]}\n")
+  with_tool(() => {
+    write_file("in/acme.csv", "Code,Price,{rival}\n{lines.join("")}")
+    result = run_command("import in out")
+    expect result.exit_code == 1 and rows_in("prices.csv").is_empty()
+    expect result.stdout.contains("Which column is the cost? More than one could be.")
+
+    expect run_command("correct in/acme.csv --cost Price").exit_code == 0
+    expect run_command("import in out").exit_code == 0
+    expect costs_from("acme") == List.filled(12, "6.00")
+  })
+}

@@ -41,13 +41,15 @@ type Decision = use(Size?) | ask(Cause)
 // A column that a buyer would take for some price other than the retail one. Whatever a heading is
 // taken to mean, only the whole of it can excuse a column of amounts.
 spec fn shows_a_price(column: Column) -> Bool {
-  has_amounts =
-    column.looks.has(:money) and column.looks.count(look => look is :money) * 4 >= column.looks.size
+  has_price = column.looks.has(:money) or column.looks.has(:unit_price)
+  has_whole_price =
+    column.heading.hints_at_price and (column.looks.has(:small_number) or column.looks.has(:number))
   match column.heading.meaning {
     :cost => true
     :price | :doubtful_price => column.has_digits
-    :unknown | :pack | :item => has_amounts
-    else => has_amounts and not column.rules_out_cost
+    :pack | :item => has_price
+    :unknown => has_price or has_whole_price
+    else => (has_price or has_whole_price) and not column.rules_out_cost
   }
 }
 
@@ -170,10 +172,10 @@ fn could_be_cost(column: Column, all: [Column]) -> Bool {
   }
 }
 
+// One amount is enough, since a supplier may put "POA" or a dash in all the other rows.
 fn holds_amounts(column: Column, all: [Column]) -> Bool {
-  numbers = column.looks.count(look => look is :money | :unit_price | :small_number | :number)
-  if numbers == 0 or numbers * 4 < column.looks.size { return false }
   if column.looks.has(:money) or column.looks.has(:unit_price) { return true }
+  if not column.looks.any(look => look is :small_number | :number) { return false }
 
   // Whole numbers are taken for counts, unless the heading or the other prices suggest otherwise.
   // It takes both under a heading such as "Case", where a count is what's expected.

@@ -47,6 +47,27 @@ test "whole numbers are rivals under a heading that's worded like a price" {
   expect verdict_on(["Code;{rival};Price", "A1;7;10.00"]) == asks(:cost, :several, [2, 1])
 }
 
+test "one amount makes a rival, whatever the column's other cells hold" {
+  (heading, amount, price) = each(
+    ("Promo", "4.20", "6.00"),
+    ("Case", "£4", "6.00"),
+    ("Buying Group", "4.20/kg", "6.00"),
+    ("Trade -30%", "7", "10.00"),
+    ("Yours", "1200", "1500"),
+  )
+  filler = each("", "POA", "-", "n/a", "2 for 1", "10%")
+  others = List.filled_by(20, at => "B{at};{price};{filler}")
+  lines = ["Code;Price;{heading}", "A1;{price};{amount}"] + others
+  expect verdict_on(lines.map(line => line[..])) is :in_doubt(doubts)
+    and doubts.has(Doubt { field: :cost, cause: :several, candidates: [1, 2] })
+}
+
+test "a stray amount isn't a rival under a heading that names something else" {
+  heading = each("Description", "Notes", "Weight", "RRP")
+  expect verdict_on(["Code;Price;{heading}", "A1;6.00;4.20", "A2;6.00;see page two"])
+    is :settled(Mapping { cost: 1, .. })
+}
+
 test "words, counts and codes aren't rivals for a word in their heading" {
   (heading, cell) = each(
     ("Buying Group", "Tier 2"),
