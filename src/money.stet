@@ -64,6 +64,46 @@ pub spec fn respects_decimal_comma(cell: [u8], amount: Amount) -> Bool {
   }
 }
 
+// What a price is worth in ten-thousandths, from a supplier whose decimal mark is `known_mark`.
+// It's none if there are no digits, or if it takes that mark to tell.
+pub spec fn worth(cell: [u8], known_mark: Mark?) -> Int? {
+  end = (try cell.find_last_where(byte => '0' <= byte <= '9')) + 1
+  as_whole = digits_value(cell[..end]) * 10_000
+  at = cell[..end].find_last_where(byte => not '0' <= byte <= '9') else return as_whole
+  if cell[at] is not '.' | ',' { return as_whole }
+
+  as_decimal = digits_value(cell[..at]) * 10_000 + fraction_value(cell[at + 1..end])
+  if end - (at + 1) != 3 { return as_decimal }
+  if cell[..at].has(cell[at]) { return as_whole }
+
+  start = try cell.find_where(byte => byte is '0'..='9' | '.' | ',')
+  if not could_lead_thousands(cell[start..at]) { return as_decimal }
+  if (try known_mark).byte == cell[at] { as_decimal } else { as_whole }
+}
+
+// The digits after a decimal mark, in ten-thousandths and rounded half up.
+spec fn fraction_value(digits: [u8]) -> Int {
+  (if digits.size > 0 { (Int(digits[0]) - 48) * 1000 } else { 0 })
+    + (if digits.size > 1 { (Int(digits[1]) - 48) * 100 } else { 0 })
+    + (if digits.size > 2 { (Int(digits[2]) - 48) * 10 } else { 0 })
+    + (if digits.size > 3 { Int(digits[3]) - 48 } else { 0 })
+    + (if digits.size > 4 and digits[4] >= '5' { 1 } else { 0 })
+}
+
+// Whether this is a number from 1 to 999, with no leading zero.
+spec fn could_lead_thousands(text: [u8]) -> Bool {
+  1 <= text.size <= 3 and text[0] != '0' and every byte in text { '0' <= byte <= '9' }
+}
+
+// Whether the cell is like 4.50 or 4,50: just a mark and digits, with two of them after it.
+spec fn is_plain_price(cell: [u8]) -> Bool {
+  at = cell.size - 3
+  at >= 1
+    and cell[at] is '.' | ','
+    and digits_value(cell[..at]) < 100_000_000_000_000
+    and every i in 0..cell.size { i == at or '0' <= cell[i] <= '9' }
+}
+
 // Returns none unless the whole cell is one unsigned price.
 pub fn read_price(cell: [u8]) -> Price? {
   end = (try cell.find_last_where(byte => byte.is_digit())) + 1
@@ -84,6 +124,12 @@ pub fn Reading.amount(self, known_mark: Mark?) -> Amount? {
 
 // Returns the cell's price as an amount, or none if it has none or needs `known_mark` to tell.
 pub fn read_amount(cell: [u8], known_mark: Mark?) -> Amount? {
+  // **An amount is exactly what its cell says,** with a point, a comma or neither.
+  claim if result is some(amount) { worth(cell, known_mark) == amount.units }
+
+  // A plain price is never refused, with either mark.
+  claim if is_plain_price(cell) { result is not none }
+
   // **A decimal comma is always a decimal comma,** even from a supplier who's known to use points.
   claim if result is some(amount) { respects_decimal_comma(cell, amount) }
 
@@ -139,22 +185,50 @@ fn read_number(cell: [u8], start: Size, end: Size) -> Reading? {
 
 // Whether this is bare digits, or digits in threes with the same separator between each.
 fn is_whole_number(number: [u8]) -> Bool {
+  claim if every byte in number { '0' <= byte <= '9' } { result }
+
+  // With just one mark, and three digits after it, only 1 to 999 may come first.
+  claim if number.size >= 4 and number[number.size - 4] is '.' | ',' {
+    lead = number[..number.size - 4]
+    if not lead.has(number[lead.size])
+        and every byte in number[lead.size + 1..] { '0' <= byte <= '9' } {
+      result == could_lead_thousands(lead)
+    }
+  }
+
   first_size = number.find_where(byte => not byte.is_digit()) else return true
   if not 1 <= first_size <= 3 or number[0] == '0' { return false }
 
   separators = [",", ".", " ", "'", "’", "\u{a0}", "\u{202f}"]
-  separators.any(separator => {
-    number[first_size..].chunks(separator.size + 3).all(group => {
-      group.strip_prefix(separator) is some(digits)
-        and digits.size == 3
-        and digits.all(byte => byte.is_digit())
-    })
+  separators.any(separator => is_in_threes(number[first_size..], separator))
+}
+
+// Whether this is groups of three digits, each with `separator` before it.
+fn is_in_threes(text: [u8], separator: [u8]) -> Bool {
+  claim if result and not text.is_empty() {
+    text.size >= separator.size + 3
+      and text.starts_with(separator)
+      and text[..text.size - 3].ends_with(separator)
+  }
+
+  claim if text.size == separator.size + 3 and text.starts_with(separator) {
+    result == every byte in text[separator.size..] { '0' <= byte <= '9' }
+  }
+
+  text.chunks(separator.size + 3).all(group => {
+    group.strip_prefix(separator) is some(digits)
+      and digits.size == 3
+      and digits.all(byte => byte.is_digit())
   })
 }
 
 // Skips everything but digits, and returns none if their number is too large.
 fn read_digits(text: [u8]) -> Whole? {
-  claim if result is some(number) { number == digits_value(text) }
+  claim if result is some(number) {
+    number == digits_value(text)
+  } else {
+    digits_value(text) > max_whole
+  }
 
   var number: Whole = 0
   for byte in text {
