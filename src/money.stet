@@ -150,7 +150,22 @@ pub fn read_amount(cell: [u8], known_mark: Mark?) -> Amount? {
 }
 
 // Writes an amount with a decimal point, and with two places unless it needs more.
-pub fn format(amount: Amount) -> Text { amount.text().trim_suffix("0").trim_suffix("0") }
+pub fn format(amount: Amount) -> Text {
+  // **What's written is exactly the amount.**
+  claim if amount >= 0 { spells(result, amount) }
+
+  amount.text().trim_suffix("0").trim_suffix("0")
+}
+
+// Whether `text` is digits, a point and two to four more digits, and that number is `amount`.
+pub spec fn spells(text: [u8], amount: Amount) -> Bool {
+  any at in 1..text.size {
+    text[at] == '.'
+      and 2 <= text.size - (at + 1) <= 4
+      and (every i in 0..text.size { i == at or '0' <= text[i] <= '9' })
+      and amount.units == value_of_digits(text[..at], 10) * 10_000 + fraction_value(text[at + 1..])
+  }
+}
 
 table mark_of(byte: u8) -> Mark? {
   '.'  => :point

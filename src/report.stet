@@ -23,6 +23,23 @@ const price_headings: List<Text> = [
 const set_aside_headings: List<Text> = ["File", "Line", "Reason", "Row"]
 
 pub fn files(entries: [Entry], unread: [Unread]) -> Files {
+  // **The price list has each item once, in order, with exactly its cost under "Cost".**
+  claim any to_csv(headings, rows) returned text {
+    text == result.prices
+      and headings.starts_with(["Supplier", "Code", "Description", "Pack", "Cost", "Currency"])
+      and lists_items(rows, entries)
+  }
+
+  // **Every other row is in the other table with a reason,** as is each file that wasn't read.
+  claim any to_csv(headings, rows) returned text {
+    count = rows.size - unread.size
+    text == result.set_aside
+      and headings == ["File", "Line", "Reason", "Row"]
+      and count >= 0
+      and lists_set_aside(rows[..count], entries)
+      and every at, each in unread { rows[count + at] == [each.file, "all", each.reason, ""] }
+  }
+
   var tables = tabulate(entries)
   for each in unread { tables.set_aside.push([each.file, "all", each.reason, ""]) }
   Files {
@@ -31,13 +48,50 @@ pub fn files(entries: [Entry], unread: [Unread]) -> Files {
   }
 }
 
+spec fn lists_items(rows: [List<Text>], entries: [Entry]) -> Bool {
+  imported = entries.filter(entry => entry.fate is :imported(_))
+  rows.size == imported.size and every at in 0..rows.size { shows_item(rows[at], imported[at]) }
+}
+
+spec fn shows_item(row: [Text], entry: Entry) -> Bool {
+  :imported(item) = entry.fate else return false
+  row.size == 10
+    and row[0] == entry.supplier
+    and row[1] == item.code
+    and row[2] == item.description
+    and row[3] == item.pack
+    and (item.cost < 0 or money.spells(row[4], item.cost))
+    and row[5] == item.currency
+    and row[6] == item.barcode
+    and row[7] == entry.cost_heading
+    and row[8] == entry.file
+}
+
+spec fn lists_set_aside(rows: [List<Text>], entries: [Entry]) -> Bool {
+  held = entries.filter(entry => entry.fate is :set_aside(_))
+  rows.size == held.size and every at in 0..rows.size { shows_reason(rows[at], held[at]) }
+}
+
+spec fn shows_reason(row: [Text], entry: Entry) -> Bool {
+  :set_aside(reason) = entry.fate else return false
+  row.size == 4
+    and row[0] == entry.file
+    and row[2] == reason.message()
+    and not row[2].is_empty()
+    and row[3] == entry.text
+}
+
 fn tabulate(entries: [Entry]) -> Tables {
   // Each entry makes one row, in the table for its fate.
   claim result.prices.size == entries.count(entry => entry.fate is :imported(_))
   claim result.prices.size + result.set_aside.size == entries.size
+  claim lists_items(result.prices, entries) and lists_set_aside(result.set_aside, entries)
 
   var tables = Tables { prices: [], set_aside: [] }
-  for entry in entries {
+  for at, entry in entries {
+    invariant lists_items(tables.prices, entries[..at])
+    invariant lists_set_aside(tables.set_aside, entries[..at])
+
     match entry.fate {
       :imported(item) => tables.prices.push([
         entry.supplier,
@@ -66,6 +120,13 @@ fn line_numbers(entry: Entry) -> Text {
 
 // Excel needs the byte-order mark to show accents.
 fn to_csv(headings: [Text], rows: [List<Text>]) -> Text {
+  // The writer gets the headings, and then each row once.
+  claim csv.Writer.write_row.calls.size == 1 + rows.size
+  claim before csv.Writer.write_row(_, cells) {
+    done = csv.Writer.write_row.calls.size
+    if done == 0 { cells == headings } else { done <= rows.size and cells == rows[done - 1] }
+  }
+
   var writer = csv.Writer.for_people(',')
   writer.write_row(headings)
   for row in rows { writer.write_row(row) }
