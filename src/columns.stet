@@ -62,6 +62,9 @@ pub fn describe(title: Str, cells: [Text]) -> Column {
 }
 
 pub fn describe_all(titles: [Text], body: [List<Text>]) -> List<Column> {
+  claim result.size == titles.size
+  claim every at, column in result { column.title == titles[at] }
+
   all = List.filled_by(titles.size, at => describe(titles[at], body.map(cells => cells[at])))
   List.filled_by(all.size, at => Column { ..all[at], key: unique_key(all, at) })
 }

@@ -24,7 +24,7 @@ pub type Reader {
   pub readonly at: Size,
   column: Column,
   is_comma_separated: Bool,
-  known_mark: Mark?,
+  pub readonly known_mark: Mark?,
   has_mixed_marks: Bool,
   mostly_has_decimals: Bool,
 }
@@ -38,6 +38,7 @@ pub fn Reader.new(
   stated_mark: Mark?,
 ) -> Reader {
   claim result.at == at
+  claim result.known_mark is none or result.known_mark == stated_mark
 
   marks = body.filter_map(cells => shown_mark(cells[at]))
   Reader {
@@ -55,6 +56,7 @@ pub fn Reader.read(self, cells: [Text]) -> Cost fails Problem {
     @at < cells.size
       and result.amount > 0
       and money.respects_decimal_comma(cells[@at], result.amount)
+      and money.worth(cells[@at], @known_mark) == result.amount.units
   }
 
   cell = cells[@at]

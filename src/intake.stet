@@ -1,6 +1,6 @@
 // Takes one supplier's file from its bytes to an entry for each row.
 import ./columns { Column }
-import ./corrections { Memory }
+import ./corrections { Corrections, Memory }
 import ./headings
 import ./items { Fate }
 import ./lines
@@ -40,8 +40,33 @@ pub fn take_in(file: Str, contents: [u8], memory: Memory = Memory {}) -> Intake 
   // The contents come first, so that a file that can't be read is reported as that.
   read = sheet.read(contents)
   supplier = suppliers.name_from(file)
+  interpret(file, supplier, read, memory.about(supplier))
+}
+
+fn interpret(file: Str, supplier: Str, read: Sheet, known: Corrections) -> Intake {
+  claim accounts_for(result.entries, read.lines)
+
+  // Each row has an entry, which says where it came from.
+  claim result.file == file and result.supplier == supplier
+  claim result.entries.size == read.rows.size
+  claim every at, entry in result.entries {
+    entry.file == file
+      and entry.supplier == supplier
+      and (entry.start, entry.end) == (read.rows[at].start, read.rows[at].end)
+  }
+
+  // **An item's cost is what its own row says in the column that was settled,** and the heading
+  // that's given beside it is that column's.
+  claim every at, entry in result.entries {
+    if entry.fate is :imported(item) {
+      result.verdict is :settled(chosen)
+        and read.layout.roles[at] is :body
+        and items.is_read_from(item, read.rows[at].cells, chosen, known.decimal_mark)
+        and read.layout.headings.get(chosen.cost) == entry.cost_heading
+    }
+  }
+
   all = columns.describe_all(read.layout.headings, read.body())
-  known = memory.about(supplier)
   has_retail_note = headings.mentions_retail(file) or notes_mention_retail(read)
   verdict = mapping.decide(all, has_retail_note, known)
   (fates, cost_heading) = match verdict {

@@ -43,6 +43,23 @@ pub fn Reason.message(self) -> Text {
 // Whether the row is sure not to be an item, so that the buyer needn't look at it.
 pub fn Reason.is_harmless(self) -> Bool { self is :layout(:heading | :empty) }
 
+// Whether each of the item's fields is from its own column, and its cost is what that cell says.
+pub spec fn is_read_from(item: Item, cells: [Text], mapping: Mapping, mark: Mark?) -> Bool {
+  mapping.cost < cells.size
+    and item.cost > 0
+    and money.worth(cells[mapping.cost], mark) == item.cost.units
+    and not item.code.is_empty()
+    and is_copied(item.code, cells, mapping.code)
+    and is_copied(item.description, cells, mapping.description)
+    and is_copied(item.pack, cells, mapping.pack)
+    and is_copied(item.barcode, cells, mapping.barcode)
+}
+
+spec fn is_copied(field: Text, cells: [Text], column: Size?) -> Bool {
+  at = column else return field.is_empty()
+  at < cells.size and (cells[at] == field or cells[at] == "=\"" + field + "\"")
+}
+
 pub fn read_all(sheet: Sheet, all: [Column], mapping: Mapping, stated_mark: Mark?) -> List<Fate> {
   // **Every row has a fate,** and an item's cost is from its own row, with any decimal comma kept.
   claim result.size == sheet.rows.size
@@ -52,6 +69,7 @@ pub fn read_all(sheet: Sheet, all: [Column], mapping: Mapping, stated_mark: Mark
         and item.cost > 0
         and mapping.cost < sheet.rows[at].cells.size
         and money.respects_decimal_comma(sheet.rows[at].cells[mapping.cost], item.cost)
+        and is_read_from(item, sheet.rows[at].cells, mapping, stated_mark)
     }
   }
 
@@ -80,6 +98,10 @@ fn read_row(cells: [Text], mapping: Mapping, reader: Reader) -> Fate {
     item.cost > 0
       and reader.at < cells.size
       and money.respects_decimal_comma(cells[reader.at], item.cost)
+  }
+
+  claim if result is :imported(item) and reader.at == mapping.cost {
+    is_read_from(item, cells, mapping, reader.known_mark)
   }
 
   code = cell_at(cells, mapping.code)
