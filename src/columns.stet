@@ -44,7 +44,17 @@ const sample_count = 3
 const pack_words =
   "x g gm kg mg ml cl l lt ltr oz lb m cm mm pc pcs pk pack packs of case cs box each ea st stk doz"
 
+// Whether a cell is a price, and not just digits, which could be a count or a code.
+pub spec fn is_price(cell: Text) -> Bool {
+  money.read_price(cell) is not none and any byte in cell.bytes { not '0' <= byte <= '9' }
+}
+
 pub fn describe(title: Str, cells: [Text]) -> Column {
+  // No cell with a price in it goes unnoticed.
+  claim every cell in cells {
+    if is_price(cell) { result.looks.has(:money) and result.has_digits }
+  }
+
   filled = cells.filter(cell => not cell.is_empty())
   distinct = Set.of(filled).keys()
   prices = filled.filter_map(cell => decimal_price(cell)).sorted()
@@ -63,7 +73,15 @@ pub fn describe(title: Str, cells: [Text]) -> Column {
 
 pub fn describe_all(titles: [Text], body: [List<Text>]) -> List<Column> {
   claim result.size == titles.size
-  claim every at, column in result { column.title == titles[at] }
+  claim every at, column in result {
+    column.title == titles[at]
+      and column.heading == headings.read(titles[at])
+      and column.rules_out_cost == headings.rules_out_cost(titles[at])
+      and every cells in body {
+        at < cells.size
+          and if is_price(cells[at]) { column.looks.has(:money) and column.has_digits }
+      }
+  }
 
   all = List.filled_by(titles.size, at => describe(titles[at], body.map(cells => cells[at])))
   List.filled_by(all.size, at => Column { ..all[at], key: unique_key(all, at) })

@@ -103,6 +103,9 @@ fn build_vocabulary() -> Map<Text, Kind> {
 }
 
 pub fn read(text: Str) -> Heading {
+  // A word for retail is never outweighed by the other words.
+  claim if mentions_retail(text) { result.meaning is :retail | :doubtful_price }
+
   words = words_of(text)
   kinds = words.filter_map(word => kind_of(word))
   is_plain = kinds.size == words.size

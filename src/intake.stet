@@ -66,6 +66,38 @@ fn interpret(file: Str, supplier: Str, read: Sheet, known: Corrections) -> Intak
     }
   }
 
+  // **The cost isn't settled while any row has a price in another column,** unless that column's
+  // heading names something else, or she has chosen between the two.
+  claim if result.verdict is :settled(chosen) {
+    every row in 0..read.rows.size {
+      every at, title in read.layout.headings {
+        if read.layout.roles[row] is :body
+            and at != chosen.cost
+            and columns.is_price(read.rows[row].cells[at]) {
+          headings.rules_out_cost(title)
+            or mapping.preferred(known, result.columns[chosen.cost], result.columns[at])
+        }
+      }
+    }
+  }
+
+  // **A column with a word for retail in its heading isn't the cost,** unless she chose it.
+  claim if result.verdict is :settled(chosen)
+      and headings.mentions_retail(read.layout.headings[chosen.cost]) {
+    any choice in known.choices {
+      choice.field == :cost and choice.column == result.columns[chosen.cost].key
+    }
+  }
+
+  // The claims of `decide` hold for this file's columns.
+  claim if columns.describe_all(read.layout.headings, read.body()) returns described {
+    result.columns == described
+  }
+
+  claim if mapping.decide(result.columns, result.has_retail_note, known) returns decided {
+    result.verdict == decided
+  }
+
   all = columns.describe_all(read.layout.headings, read.body())
   has_retail_note = headings.mentions_retail(file) or notes_mention_retail(read)
   verdict = mapping.decide(all, has_retail_note, known)

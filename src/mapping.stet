@@ -54,7 +54,7 @@ spec fn shows_a_price(column: Column) -> Bool {
 }
 
 // Whether the buyer once chose `cost` as her cost, with `rival` among the candidates.
-spec fn preferred(known: Corrections, cost: Column, rival: Column) -> Bool {
+pub spec fn preferred(known: Corrections, cost: Column, rival: Column) -> Bool {
   any choice in known.choices {
     choice.field == :cost and choice.column == cost.key and choice.offer.candidates.has(rival.key)
   }

@@ -38,6 +38,8 @@ pub fn read(file: [u8]) -> Sheet {
 
 // The rows that are items, and have a cell for each column.
 pub fn Sheet.body(self) -> List<List<Text>> {
+  claim every at, row in @rows { @layout.roles[at] is not :body or result.has(row.cells) }
+
   var body = List<List<Text>>()
   for at, row in @rows {
     if @layout.roles[at] is :body { body.push(row.cells) }
