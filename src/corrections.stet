@@ -12,10 +12,12 @@ pub data Choice { field: Field, column: Text?, offer: Offer }
 // The latest choice is last.
 pub data Corrections { choices: List<Choice> = [], decimal_mark: Mark? = none }
 
-pub data Memory { suppliers: Map<Text, Corrections> = Map() }
+pub type Memory { pub readonly suppliers: Map<Text, Corrections> = Map() }
 pub Memory is Json { is_saved = true }
 
 pub type Recall = never_asked | chosen(Size?) | outdated
+
+pub fn Memory.empty() -> Memory { Memory {} }
 
 pub fn Memory.about(self, supplier: Str) -> Corrections {
   @suppliers.get(supplier) else Corrections {}
@@ -27,6 +29,11 @@ pub fn Memory.correct(edit self, supplier: Str, choices: [Choice], decimal_mark:
     other == supplier or @suppliers.get(other) == (old @suppliers).get(other)
   }
 
+  // The mark that she gave is remembered, and so is the last of these choices.
+  claim @suppliers.get(supplier) is some(now)
+    and now.decimal_mark == (decimal_mark else (old self).about(supplier).decimal_mark)
+    and (choices.is_empty() or now.choices.last() == choices.last())
+
   edit known = @suppliers.get_or_insert(supplier, Corrections {})
   for choice in choices {
     known.choices.retain(earlier => not choice.replaces(earlier))
@@ -34,6 +41,17 @@ pub fn Memory.correct(edit self, supplier: Str, choices: [Choice], decimal_mark:
   }
 
   if decimal_mark is not none { known.decimal_mark = decimal_mark }
+}
+
+// Returns false if nothing was remembered.
+pub fn Memory.forget(edit self, supplier: Str) -> Bool {
+  // It drops that supplier's corrections, and no other's.
+  claim result == (old @suppliers).has(supplier) and not @suppliers.has(supplier)
+  claim every other: Text {
+    other == supplier or @suppliers.get(other) == (old @suppliers).get(other)
+  }
+
+  @suppliers.swap_remove(supplier) is not none
 }
 
 // A choice among other columns is kept, since a supplier may send files of two kinds.

@@ -5,7 +5,7 @@ fn cost_is(key: Str, among: [Text]) -> Choice {
 }
 
 fn after(choices: [Choice]) -> Corrections {
-  var memory = Memory {}
+  var memory = Memory.empty()
   for choice in choices { memory.correct("acme", [choice], none) }
   memory.about("acme")
 }
@@ -43,7 +43,7 @@ test "a column is taken from the field that had it" {
 }
 
 test "a decimal mark is kept until she gives another" {
-  var memory = Memory {}
+  var memory = Memory.empty()
   memory.correct("acme", [], :comma)
   memory.correct("acme", [cost_is("a", ["a"])], none)
   expect memory.about("acme").decimal_mark == :comma and memory.about("bolt") == Corrections {}

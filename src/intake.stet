@@ -28,7 +28,7 @@ pub data Intake {
   entries: List<Entry>,
 }
 
-pub fn take_in(file: Str, contents: [u8], memory: Memory = Memory {}) -> Intake {
+pub fn take_in(file: Str, contents: [u8], memory: Memory = Memory.empty()) -> Intake {
   // **No row is lost or counted twice.** Each line that isn't blank is in exactly one entry.
   claim if succeeds { accounts_for(result.entries, lines.decode(contents)) }
 
@@ -37,12 +37,27 @@ pub fn take_in(file: Str, contents: [u8], memory: Memory = Memory {}) -> Intake 
     every entry in result.entries { entry.fate is :set_aside(_) }
   }
 
+  // **A name that gives no supplier imports nothing.**
+  claim if succeeds {
+    result.file == file and result.supplier == suppliers.name_from(file)
+  }
+
+  // **A file is read with its own supplier's corrections, and no other's.**
+  claim before interpret(_, supplier, read, known) {
+    supplier == suppliers.name_from(file)
+      and known == (memory.suppliers.get(supplier) else Corrections {})
+      and read.lines == lines.decode(contents)
+  }
+
+  claim if succeeds { last interpret returned intake and intake == result }
+
   // The contents come first, so that a file that can't be read is reported as that.
   read = sheet.read(contents)
   supplier = suppliers.name_from(file)
   interpret(file, supplier, read, memory.about(supplier))
 }
 
+// This is given one supplier's corrections, and not the whole memory, so it can't use another's.
 fn interpret(file: Str, supplier: Str, read: Sheet, known: Corrections) -> Intake {
   claim accounts_for(result.entries, read.lines)
 

@@ -38,7 +38,7 @@ test "a file's name counts as a note" {
 }
 
 test "a correction is used for its own supplier alone" {
-  var memory = Memory {}
+  var memory = Memory.empty()
   memory.correct("acme", [], :comma)
   file = "Code;Cost\nA1;1,250\n"
   expect imported_codes(take_in("Acme March 2027.csv", file, memory)) == ["A1"]

@@ -53,6 +53,9 @@ const all_done: u8 = 0
 const has_questions: u8 = 1
 const failed: u8 = 2
 
+// Only these commands change what's remembered.
+claim never uses change_memory except [correct, forget]
+
 fn main() -> u8 {
   command = cli.read<Command>("pricelist") catch e { return cli.report(e) }
   run(command) catch e { io.report(failed, "pricelist: {e}") }
@@ -67,6 +70,14 @@ fn run(command: Command) -> u8 {
 }
 
 fn import_folder(named_folder: cli.File, out: Path) -> u8 {
+  // Each file is read under its own name, with the corrections that were saved.
+  claim before intake.take_in(name, contents, memory) {
+    (last load_memory returned saved and identical(saved, memory))
+      and last io.read(path, _) returned bytes
+      and bytes == contents
+      and path == path_in(named_folder.path(), name)
+  }
+
   folder = named_folder.path()
   names = io.list_names(folder).filter(name => not name.starts_with("."))
   if names.is_empty() { refuse("there are no files in that folder") }
@@ -75,7 +86,7 @@ fn import_folder(named_folder: cli.File, out: Path) -> u8 {
   memory = load_memory()
   var intakes = List<Intake>(), unread = List<Unread>()
   for name in names {
-    intakes.push(take_in_file("{folder}/{name}", name, memory) catch problem {
+    intakes.push(take_in_file(path_in(folder, name), name, memory) catch problem {
       unread.push(problem)
       continue
     })
@@ -98,14 +109,21 @@ fn import_folder(named_folder: cli.File, out: Path) -> u8 {
 }
 
 fn correct(file: cli.File, correction: Correction) -> u8 {
+  // **A correction is saved under the supplier that the file's name gives,** so a name that gives
+  // none saves nothing.
+  claim before change_memory(_) { suppliers.name_from(base_name(file.text())) succeeds }
+  claim before Memory.correct(_, supplier, _, mark) {
+    supplier == suppliers.name_from(base_name(file.text())) and mark == correction.decimal
+  }
+
+  claim Memory.forget never called
+
   given = correction.answers()
   if given.is_empty() and correction.decimal is none {
     refuse("say what to correct, as in --cost COLUMN or --decimal comma")
   }
 
-  (before, after) = file.text().cut_last('/')
-  name = after else before
-  read = take_in_file(file.path(), name, Memory {}) catch unread {
+  read = take_in_file(file.path(), base_name(file.text()), Memory.empty()) catch unread {
     refuse("{unread.file} wasn't read, because {unread.reason}")
   }
 
@@ -114,6 +132,13 @@ fn correct(file: cli.File, correction: Correction) -> u8 {
 
   Console.print(printable(["Remembered for {read.supplier}. Run the import again to use it."]))
   all_done
+}
+
+fn path_in(folder: Path, name: Str) -> Path { "{folder}/{name}" }
+
+fn base_name(path: Str) -> Str {
+  (before, after) = path.cut_last('/')
+  after else before
 }
 
 fn Correction.answers(self) -> List<Answer> {
@@ -133,7 +158,7 @@ fn Correction.answers(self) -> List<Answer> {
 
 fn forget(supplier: Str) -> u8 {
   change_memory((edit memory) => {
-    if memory.suppliers.swap_remove(unicode.lower(supplier)) is none {
+    if not memory.forget(unicode.lower(supplier)) {
       refuse("nothing is remembered for \"{supplier}\"")
     }
   })
@@ -151,7 +176,7 @@ fn memory_folder() -> Path {
 
 fn load_memory() -> Memory {
   saved = io.read("{memory_folder()}/corrections.json") catch io.Error { reason: :missing, .. } {
-    return Memory {}
+    return Memory.empty()
   }
 
   decode_memory(saved)
@@ -161,7 +186,7 @@ fn change_memory<E>(change: readonly fn(edit Memory) fails E) {
   folder = memory_folder()
   io.make_folders(folder)
   io.update("{folder}/corrections.json", saved => {
-    var memory = if saved is some(contents) { decode_memory(contents) } else { Memory {} }
+    var memory = if saved is some(contents) { decode_memory(contents) } else { Memory.empty() }
     change(edit memory)
     json.pretty(json.encode(memory)).into_bytes()
   })
@@ -174,6 +199,10 @@ fn decode_memory(saved: [u8]) -> Memory {
 fn refuse(message: Str) -> never { fail error.other("{system.unquoted_line(message)}") }
 
 fn take_in_file(path: Path, name: Str, memory: Memory) -> Intake fails Unread {
+  claim if succeeds {
+    result.file == name and result.supplier == suppliers.name_from(name)
+  }
+
   intake.take_in(name, read_regular_file(path), memory) catch e {
     reason = match e {
       io.Error(cause) => "it couldn't be opened: {cause.reason}"

@@ -311,3 +311,65 @@ test "a second price is asked about, however few rows have one" with scenarios {
     expect costs_from("acme") == List.filled(12, "6.00")
   })
 }
+
+test "corrections that an earlier version saved are still used" with scenarios {
+  saved = concat([
+    `{"suppliers": {"bolt": {"decimal_mark": "comma", "choices": [{"field": "cost", `,
+    `"column": "net", "offer": {"candidates": ["price", "net"], "has_retail_note": false}}]}}}`,
+  ])
+  with_tool(() => {
+    write_file("in/bolt.csv", two_prices)
+    write_file(memory_file, saved)
+    expect run_command("import in out").exit_code == 0 and costs_from("bolt") == ["4.50", "1.25"]
+  })
+}
+
+// The first two names are alike, and the last gives no supplier.
+table Sender | file: Str          | supplier: Str {
+  bolt       | "bolt-2027-01.csv" | "bolt"
+  bolt_north | "bolt-north.csv"   | "bolt north"
+  nobody     | "price-list.csv"   | "price"
+}
+
+type Step = choose(Sender, is_net: Bool) | mark(Sender, Mark) | forget(Sender)
+type Steps = List<Step> where it.size <= 5
+
+data Said { is_net: Bool? = none, mark: Mark? = none }
+
+// The costs in `two_prices` for a buyer who has said this. The file contradicts a point.
+fn Said.costs(self) -> List<Text> {
+  is_net = @is_net else return []
+  (plain, with_two_readings) = if is_net { ("4.50", "1.25") } else { ("6.00", "2.00") }
+  if @mark == :comma { [plain, with_two_readings] } else { [plain] }
+}
+
+test "each supplier's costs follow its own corrections alone" (steps: Steps) with scenarios {
+  set_time_limit(120s)
+  with_tool(() => {
+    for sender in Sender.all { write_file("new/{sender.file}", two_prices) }
+    var said = Sender.all.map(_ => Said {})
+    for step in steps {
+      (sender, command) = match step {
+        :choose(who, is_net) =>
+          (who, "correct new/{who.file} --cost {if is_net { "Net" } else { "Price" }}")
+        :mark(who, mark) => (who, "correct new/{who.file} --decimal {mark.name}")
+        :forget(who) => (who, "forget '{who.supplier}'")
+      }
+
+      edit own = said[Int(sender)]
+      is_refused = sender is :nobody or (step is :forget(_) and own == Said {})
+      expect run_command(command).exit_code == if is_refused { 2 } else { 0 }
+      if is_refused { continue }
+      match step {
+        :choose(_, is_net) => own.is_net = is_net
+        :mark(_, mark) => own.mark = mark
+        :forget(_) => own = Said {}
+      }
+    }
+
+    expect run_command("import new out").exit_code == 1
+    for sender in Sender.all {
+      expect costs_from(sender.supplier) == said[Int(sender)].costs()
+    }
+  })
+}
