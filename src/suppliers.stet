@@ -8,28 +8,58 @@ pub data Unnamed {}
 // Drops the extension, a date at the start, and dates and words such as "prices" at the end. It
 // keeps anything else, since mixing up two suppliers is worse than asking a question twice.
 pub fn name_from(file_name: Str) -> Text {
-  stem = if file_name.cut_last('.') is (before, some(_)) { before } else { file_name }
-  lower = unicode.lower(unicode.nfc(stem))
-  all_words = unicode
-    .split_where(lower, char => char is ' ' | '-' | '_' | '.')
-    .filter(word => not word.is_empty())
-  if names_nobody(all_words) { fail Unnamed {} }
+  // **A name with only words such as "prices", "jan", "2027" and "v2" gives no supplier.**
+  claim if words_in(file_name) returns words and words.all(word => is_noise(word)) { fails }
 
-  var words = all_words[leading_date_size(all_words)..]
-  loop {
-    dropped = trailing_noise_size(words)
-    if dropped == 0 or dropped >= words.size { return words.join(" ") }
-    words = words[..words.size - dropped]
+  // **Only such words and the numbers of a date are dropped,** so any other tells suppliers apart.
+  claim if succeeds and words_in(file_name) returns words {
+    any start in 0..=words.size {
+      any end in start..=words.size {
+        result == words[start..end].join(" ")
+          and every at, word in words { start <= at < end or is_noise(word) or is_two_digits(word) }
+      }
+    }
   }
+
+  words = words_in(file_name)
+  if names_nobody(words) { fail Unnamed {} }
+
+  start = leading_date_size(words)
+  var end = words.size
+  loop {
+    invariant start <= end <= words.size
+    invariant every at, word in words { start <= at < end or is_noise(word) or is_two_digits(word) }
+
+    dropped = trailing_noise_size(words[start..end])
+    if dropped == 0 or dropped >= end - start { return words[start..end].join(" ") }
+    end -= dropped
+  }
+}
+
+// In lower case, and without the extension.
+fn words_in(file_name: Str) -> List<Text> {
+  stem = if file_name.cut_last('.') is (before, some(_)) { before } else { file_name }
+  unicode
+    .split_where(unicode.lower(unicode.nfc(stem)), char => char is ' ' | '-' | '_' | '.')
+    .filter(word => not word.is_empty())
+    .map(word => Text(word))
 }
 
 // Whether there are only dates, versions, copy numbers and words for a price list. This knows more
 // ways to write them than `name_from` drops, since refusing a file can't mix up two suppliers.
-fn names_nobody(words: [Str]) -> Bool {
+fn names_nobody(words: [Text]) -> Bool {
+  claim if every word in words { is_noise(word) } { result }
+
   pieces = words.flat_map(word => pieces_of(word))
+  prove if every word in words { is_noise(word) } {
+    every piece in pieces { is_noise(piece) }
+  }
 
   // A small number is a day, a version or a copy, unless the name starts with it, as "7-11" does.
-  if words.first() is some(first) and first[0].is_digit() and is_small_number(pieces[0]) {
+  if words.first() is some(first)
+      and first[0].is_digit()
+      and not is_noise(first)
+      and is_small_number(pieces[0]) {
     if not starts_with_date(pieces) { return false }
   }
 
@@ -47,6 +77,8 @@ fn names_nobody(words: [Str]) -> Bool {
 
 // "list(1)" is list and 1, and "jan2027," is jan and 2027.
 fn pieces_of(word: Str) -> List<Text> {
+  claim if is_noise(word) { result == [word] }
+
   if is_noise(word) { return [word] }
   unicode
     .split_where(
@@ -84,7 +116,7 @@ fn is_run_together_date(word: Str) -> Bool {
 }
 
 // Counts the words of a date that starts with its year.
-fn leading_date_size(words: [Str]) -> Size {
+fn leading_date_size(words: [Text]) -> Size {
   match words {
     [year, month, day, ..]
       if headings.is_year(year) and is_two_digits(month) and is_two_digits(day) => 3
@@ -94,7 +126,7 @@ fn leading_date_size(words: [Str]) -> Size {
   }
 }
 
-fn trailing_noise_size(words: [Str]) -> Size {
+fn trailing_noise_size(words: [Text]) -> Size {
   if leading_date_size(words.last_items(3)) == 3 { return 3 }
   if leading_date_size(words.last_items(2)) == 2 { return 2 }
   if words.last_items(3) is [day, month, year]
