@@ -1,5 +1,3 @@
-import ./items { Fate }
-
 fn fates_of(files: [(Str, Str)]) -> List<Text> {
   entries = files.flat_map(((name, rows)) => {
     copy intake.take_in(name, "Code;Pack;Cost\n{rows}").entries[1..]
