@@ -28,6 +28,7 @@ None.
   comma, a semicolon, a tab, `|`, `~` or `:`. Columns that are lined up with spaces aren't read.
 - An empty folder is refused, and so is an output folder that's inside the suppliers' one.
 - Each output file is replaced whole. After a crash they may be from different runs, so import again.
+  One that's a symbolic link is refused, since it could lead to a supplier's file.
 - The CSV files have a byte-order mark, and a `'` before any cell that a spreadsheet would run.
 
 ### Rows

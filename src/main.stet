@@ -49,12 +49,18 @@ Correction is cli.Cli {
   decimal as "--decimal"
 }
 
+data Taken { intakes: List<Intake>, unread: List<Unread> }
+
 const all_done: u8 = 0
 const has_questions: u8 = 1
 const failed: u8 = 2
 
 // Only these commands change what's remembered.
 claim never uses change_memory except [correct, forget]
+
+// Nothing else writes to a file.
+claim never uses files except [files.read, save_results, change_memory]
+claim never uses save_results except [import_folder]
 
 fn main() -> u8 {
   command = cli.read<Command>("pricelist") catch e { return cli.report(e) }
@@ -78,12 +84,63 @@ fn import_folder(named_folder: cli.File, out: Path) -> u8 {
       and path == path_in(named_folder.path(), name)
   }
 
+  // Every file in the folder is taken, unless it's hidden.
+  claim before take_in_all(folder, names, _) {
+    folder == named_folder.path()
+      and last io.list_names(path) returned listed
+      and path == folder
+      and names == listed.filter(name => not name.starts_with("."))
+  }
+
+  // **What's saved is made from every row of every file,** once repeats are set aside.
+  claim before repeats.set_aside_repeats(all) {
+    last take_in_all returned taken and all == taken.intakes.flat_map(each => each.entries)
+  }
+
+  claim before report.files(entries, unread) {
+    (last repeats.set_aside_repeats returned sifted and entries == sifted)
+      and last take_in_all returned taken
+      and unread == taken.unread
+  }
+
+  claim before save_results(_, files, _) { last report.files returned made and files == made }
+  claim if succeeds { save_results(out: out) returned _ }
+
+  // **Nothing is written among the suppliers' files.**
+  claim before save_results(into, _, _) {
+    last io.is_within(path, folder) returned false
+      and path == into
+      and folder == named_folder.path()
+  }
+
   folder = named_folder.path()
   names = io.list_names(folder).filter(name => not name.starts_with("."))
   if names.is_empty() { refuse("there are no files in that folder") }
   if io.is_within(out, folder) { refuse("OUT has to be outside the suppliers' folder") }
 
-  memory = load_memory()
+  Taken { intakes, unread } = take_in_all(folder, names, load_memory())
+  entries = repeats.set_aside_repeats(intakes.flat_map(each => each.entries))
+  files = report.files(entries, unread)
+  asked = questions.gather(named_folder.text(), intakes, entries, unread)
+  question_page = printable(questions.to_lines(asked))
+
+  save_results(out, files, question_page)
+
+  Console.print("{printable(report.summary(intakes, entries, unread))}\n\n{question_page}")
+  if asked.is_empty() { all_done } else { has_questions }
+}
+
+fn take_in_all(folder: Path, names: [Text], memory: Memory) -> Taken {
+  // **Each file is either taken in or reported.**
+  claim result.intakes.size + result.unread.size == names.size
+  claim every name in names {
+    result.intakes.any(each => each.file == name) or result.unread.any(each => each.file == name)
+  }
+
+  claim every each in result.intakes {
+    any intake.take_in returned taken { taken == each }
+  }
+
   var intakes = List<Intake>(), unread = List<Unread>()
   for name in names {
     intakes.push(take_in_file(path_in(folder, name), name, memory) catch problem {
@@ -92,20 +149,30 @@ fn import_folder(named_folder: cli.File, out: Path) -> u8 {
     })
   }
 
-  entries = repeats.set_aside_repeats(intakes.flat_map(each => each.entries))
-  files = report.files(entries, unread)
-  asked = questions.gather(named_folder.text(), intakes, entries, unread)
-  question_page = printable(questions.to_lines(asked))
+  Taken { intakes, unread }
+}
+
+fn save_results(out: Path, files: report.Files, question_page: Str) {
+  // Each table is saved under its own name, and nothing is saved but those and the questions.
+  claim before io.save(path, bytes) {
+    path == path_in(out, "questions.txt")
+      or (path == path_in(out, "set-aside.csv") and bytes == files.set_aside)
+      or (path == path_in(out, "prices.csv") and bytes == files.prices)
+  }
+
+  claim if succeeds {
+    (any io.save(_, bytes) returned _ { bytes == files.prices })
+      and any io.save(_, bytes) returned _ { bytes == files.set_aside }
+  }
+
+  claim never uses files except [io.make_folders, io.lock, io.save]
 
   // The lock keeps two imports from leaving a mixture of their files.
   io.make_folders(out)
   _lock = io.lock("{out}/")
-  io.save("{out}/questions.txt", "{question_page}\n")
-  io.save("{out}/set-aside.csv", files.set_aside)
-  io.save("{out}/prices.csv", files.prices)
-
-  Console.print("{printable(report.summary(intakes, entries, unread))}\n\n{question_page}")
-  if asked.is_empty() { all_done } else { has_questions }
+  io.save(path_in(out, "questions.txt"), "{question_page}\n")
+  io.save(path_in(out, "set-aside.csv"), files.set_aside)
+  io.save(path_in(out, "prices.csv"), files.prices)
 }
 
 fn correct(file: cli.File, correction: Correction) -> u8 {
@@ -134,6 +201,7 @@ fn correct(file: cli.File, correction: Correction) -> u8 {
   all_done
 }
 
+// Since `name` is data, a save refuses a link there, which could lead to a supplier's file.
 fn path_in(folder: Path, name: Str) -> Path { "{folder}/{name}" }
 
 fn base_name(path: Str) -> Str {
@@ -202,6 +270,8 @@ fn take_in_file(path: Path, name: Str, memory: Memory) -> Intake fails Unread {
   claim if succeeds {
     result.file == name and result.supplier == suppliers.name_from(name)
   }
+
+  claim if fails unread { unread.file == name }
 
   intake.take_in(name, read_regular_file(path), memory) catch e {
     reason = match e {

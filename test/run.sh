@@ -24,6 +24,19 @@ printf 'SKU;Trade;RRP\nA1;8,40;12,99\n' > in/acme.csv
 expect_exit 0 "$PROGRAM" import in list
 expect_text list/prices.csv 'acme,A1,,,8.40,'
 
+# No link leads the results into the suppliers' folder, even if that's inside OUT.
+ln -s in alias
+expect_exit 2 "$PROGRAM" import in alias
+mkdir -p outer/in
+cp in/acme.csv outer/in
+for name in prices.csv set-aside.csv questions.txt; do
+  rm -f "outer/$name"
+  ln -s in/acme.csv "outer/$name"
+  expect_exit 2 "$PROGRAM" import outer/in outer
+  cmp in/acme.csv outer/in/acme.csv
+  rm "outer/$name"
+done
+
 # A named pipe is reported, and not waited for.
 mkfifo in/pipe
 expect_exit 1 "$PROGRAM" import in list
