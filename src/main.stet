@@ -106,6 +106,13 @@ fn import_folder(named_folder: cli.File, out: Path) -> u8 {
   claim before save_results(_, files, _) { last report.files returned made and files == made }
   claim if succeeds { save_results(out: out) returned _ }
 
+  // **It ends with 0 only if every file was read, and its columns were settled.**
+  claim if succeeds and result == 0 {
+    last take_in_all returned taken
+      and taken.unread.is_empty()
+      and every each in taken.intakes { each.verdict is not :in_doubt([_, ..]) }
+  }
+
   // **Nothing is written among the suppliers' files.**
   claim before save_results(into, _, _) {
     last io.is_within(path, folder) returned false

@@ -80,6 +80,8 @@ pub fn decide(all: [Column], has_retail_note: Bool, known: Corrections) -> Verdi
     }
   }
 
+  claim if result is :in_doubt(doubts) { not doubts.is_empty() }
+
   keys = all.map(column => column.key)
   recalls = Field.all.map(field => known.recall(field, keys, offer(field, all, has_retail_note)))
   picks = assignment.solve(Field.all.map(field => gains_for(field, all, recalls)))

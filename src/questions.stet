@@ -17,6 +17,17 @@ pub fn gather(
   entries: [Entry],
   unread: [Unread],
 ) -> List<Question> {
+  // **She's asked about each file whose columns are in doubt,** and each that wasn't read.
+  claim every each in intakes {
+    if each.verdict is :in_doubt(doubts) and not doubts.is_empty() {
+      any question in result { question.file == each.file }
+    }
+  }
+
+  claim every each in unread {
+    any question in result { question.file == each.file }
+  }
+
   var reasons = Map<Text, Map<Reason, Entry>>(), has_items = Set<Text>()
   for entry in entries {
     match entry.fate {
@@ -58,6 +69,8 @@ table request_for(remedy: Remedy) -> Str {
 }
 
 fn about_column(file: Intake, doubt: Doubt, command: Str) -> Question {
+  claim result.file == file.file
+
   field = doubt.field
   cause = match doubt.cause {
     :several => "More than one could be."
