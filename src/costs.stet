@@ -23,7 +23,7 @@ pub data Cost { amount: Amount, currency: Currency? }
 pub type Reader {
   pub readonly at: Size,
   column: Column,
-  is_comma_separated: Bool,
+  pub readonly is_comma_separated: Bool,
   pub readonly known_mark: Mark?,
   has_mixed_marks: Bool,
   mostly_has_decimals: Bool,
@@ -37,7 +37,7 @@ pub fn Reader.new(
   separator: Str,
   stated_mark: Mark?,
 ) -> Reader {
-  claim result.at == at
+  claim result.at == at and result.is_comma_separated == (separator == ",")
   claim result.known_mark is none or result.known_mark == stated_mark
 
   marks = body.filter_map(cells => shown_mark(cells[at]))
@@ -57,6 +57,10 @@ pub fn Reader.read(self, cells: [Text]) -> Cost fails Problem {
       and result.amount > 0
       and money.respects_decimal_comma(cells[@at], result.amount)
       and money.worth(cells[@at], @known_mark) == result.amount.units
+  }
+
+  claim if succeeds and @is_comma_separated and is_half_a_price(cells, @at) {
+    @known_mark == :point
   }
 
   cell = cells[@at]
@@ -91,6 +95,16 @@ fn shown_mark(cell: Str) -> Mark? {
   if (try money.read_price(cell)).reading is :decimal(_, mark) { mark } else { none }
 }
 
+// Whether cells[at] and a cell beside it are like the 0 and the 45 of an unquoted 0,45.
+pub spec fn is_half_a_price(cells: [Text], at: Int) -> Bool {
+  (1 <= at < cells.size and are_halves(cells[at - 1], cells[at]))
+    or (0 <= at < cells.size - 1 and are_halves(cells[at], cells[at + 1]))
+}
+
+spec fn are_halves(left: [u8], right: [u8]) -> Bool {
+  right.size == 2 and money.is_plain_price(left + "," + right)
+}
+
 // An unquoted 12,50 becomes the cells 12 and 50. The row is then usually too wide, but not if it
 // also lacks a cell, or if the file has no headings to measure it by.
 fn may_be_split(cells: [Text], at: Size) -> Bool {
@@ -99,6 +113,8 @@ fn may_be_split(cells: [Text], at: Size) -> Bool {
 }
 
 fn join_as_decimal(left: Str, right: Str) -> Bool {
+  claim if are_halves(left, right) { result }
+
   decimals = right.bytes.count(byte => byte.is_digit())
   not left.is_empty()
     and 1 <= decimals <= 4

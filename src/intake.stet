@@ -1,6 +1,7 @@
 // Takes one supplier's file from its bytes to an entry for each row.
 import ./columns { Column }
 import ./corrections { Corrections, Memory }
+import ./costs
 import ./headings
 import ./items { Fate }
 import ./lines
@@ -78,6 +79,15 @@ fn interpret(file: Str, supplier: Str, read: Sheet, known: Corrections) -> Intak
         and read.layout.roles[at] is :body
         and items.is_read_from(item, read.rows[at].cells, chosen, known.decimal_mark)
         and read.layout.headings.get(chosen.cost) == entry.cost_heading
+    }
+  }
+
+  // **Half of an unquoted 0,45 is never a cost,** unless she said that the supplier uses points.
+  claim if result.verdict is :settled(chosen) and read.dialect.separator == "," {
+    every at, entry in result.entries {
+      if entry.fate is :imported(_) and costs.is_half_a_price(read.rows[at].cells, chosen.cost) {
+        known.decimal_mark == :point
+      }
     }
   }
 

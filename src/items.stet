@@ -73,6 +73,14 @@ pub fn read_all(sheet: Sheet, all: [Column], mapping: Mapping, stated_mark: Mark
     }
   }
 
+  claim every at in 0..result.size {
+    if result[at] is :imported(_)
+        and sheet.dialect.separator == ","
+        and costs.is_half_a_price(sheet.rows[at].cells, mapping.cost) {
+      stated_mark == :point
+    }
+  }
+
   separator = sheet.dialect.separator
   reader = Reader.new(sheet.body(), mapping.cost, all[mapping.cost], separator, stated_mark)
   List.filled_by(sheet.rows.size, at => {

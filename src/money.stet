@@ -96,7 +96,7 @@ spec fn could_lead_thousands(text: [u8]) -> Bool {
 }
 
 // Whether the cell is like 4.50 or 4,50: just a mark and digits, with two of them after it.
-spec fn is_plain_price(cell: [u8]) -> Bool {
+pub spec fn is_plain_price(cell: [u8]) -> Bool {
   at = cell.size - 3
   at >= 1
     and cell[at] is '.' | ','
@@ -106,6 +106,8 @@ spec fn is_plain_price(cell: [u8]) -> Bool {
 
 // Returns none unless the whole cell is one unsigned price.
 pub fn read_price(cell: [u8]) -> Price? {
+  claim if is_plain_price(cell) { result is not none }
+
   end = (try cell.find_last_where(byte => byte.is_digit())) + 1
   start = try cell.find_where(byte => byte.is_digit() or mark_of(byte) is not none)
   currency = try read_currency(cell[..start], cell[end..])
