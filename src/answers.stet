@@ -14,6 +14,14 @@ pub data Refusal { message: Text }
 const no_column = "none"
 
 pub fn to_choices(file: Intake, answers: [Answer]) -> List<Choice> {
+  // **A choice records the candidates of the file that she answered about,** and no others.
+  claim if succeeds {
+    result.size == answers.size and every at, choice in result {
+      choice.field == answers[at].field
+        and choice.offer == mapping.offer(choice.field, file.columns, file.has_retail_note)
+    }
+  }
+
   var choices = List<Choice>()
   for answer in answers {
     key = find_column(file.columns, answer).map(at => file.columns[at].key)

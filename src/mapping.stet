@@ -80,6 +80,17 @@ pub fn decide(all: [Column], has_retail_note: Bool, known: Corrections) -> Verdi
     }
   }
 
+  // **Her choices are used.** If one no longer applies, the file isn't settled without it.
+  claim if result is :settled(mapping) {
+    every field: Field {
+      match known.recall(field, all.map(column => column.key), offer(field, all, has_retail_note)) {
+        :chosen(column) => mapping.column_for(field) == column
+        :outdated => false
+        :never_asked => true
+      }
+    }
+  }
+
   claim if result is :in_doubt(doubts) { not doubts.is_empty() }
 
   keys = all.map(column => column.key)
@@ -127,6 +138,16 @@ fn decide_cost(all: [Column], pick: Pick?, has_retail_note: Bool, known: Correct
   claim if result is :use(some(cost)) {
     all[cost].heading.meaning is :cost | :price
       or any choice in known.choices { choice.field == :cost and choice.column == all[cost].key }
+  }
+
+  claim match known.recall(
+    :cost,
+    all.map(column => column.key),
+    offer(:cost, all, has_retail_note),
+  ) {
+    :chosen(column) => result == :use(column)
+    :outdated => result is :ask(_)
+    :never_asked => true
   }
 
   // Once she has chosen, the scores are never trusted again: the only price that's left may be one
