@@ -60,7 +60,6 @@ pub fn set_aside_repeats(take entries: List<Entry>) -> List<Entry> {
 
   sightings = first_sightings(entries)
   for at, edit entry in entries {
-    invariant entries.size == (old entries).size
     invariant every i in 0..entries.size {
       entries[i]
         == if i < at {

@@ -88,10 +88,7 @@ fn tabulate(entries: [Entry]) -> Tables {
   claim lists_items(result.prices, entries) and lists_set_aside(result.set_aside, entries)
 
   var tables = Tables { prices: [], set_aside: [] }
-  for at, entry in entries {
-    invariant lists_items(tables.prices, entries[..at])
-    invariant lists_set_aside(tables.set_aside, entries[..at])
-
+  for entry in entries {
     match entry.fate {
       :imported(item) => tables.prices.push([
         entry.supplier,

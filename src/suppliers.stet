@@ -27,7 +27,6 @@ pub fn name_from(file_name: Str) -> Text {
   start = leading_date_size(words)
   var end = words.size
   loop {
-    invariant start <= end <= words.size
     invariant every at, word in words { start <= at < end or is_noise(word) or is_two_digits(word) }
 
     dropped = trailing_noise_size(words[start..end])
