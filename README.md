@@ -52,34 +52,56 @@ It exits with 0 if there are no questions, 1 if there are some, and 2 if it coul
   needs more than 20. The assignment with the best total is taken. A pairing is *too close* if the
   best assignment without it is less than 15 points behind.
 - **The cost.** No lead is enough. It's taken only if it's plainly headed as a cost or a price, and
-  no other column could be it. A column of amounts is a rival unless its whole heading plainly names
-  something else, as `RRP inc VAT`, `Net Weight (kg)` and `Discount %` do. `RRP less 30%`, `Per Kg`
-  and `Buying Group` don't.
+  no other column could be it. A column with even one amount is a rival unless its whole heading
+  plainly names something else, as `RRP inc VAT`, `Net Weight (kg)` and `Discount %` do.
+  `RRP less 30%`, `Per Kg` and `Buying Group` don't.
 - **The decimal mark.** `12,50` and `1.234,50` have one reading. `1,250` has two, so it waits until
   you've given that supplier's mark.
 
 ## What's proved
-- A cost column is never settled while another column shows a price that could be yours, unless
-  you've chosen between those two before. That covers any column in which even one
-  cell is a price with decimals, a currency or a unit, unless its whole heading names something else. Unless
-  you chose it, the cost's heading reads as a cost or a plain price, and so not as retail. Reading
-  what a heading names or means, and what cells look like, is only tested. So is asking about whole
-  numbers under a heading that isn't worded like a price.
-- Nothing is imported from a file whose columns are in doubt.
-- An item's cost is above zero. If its cell ends in a comma and one or two digits, the cost is exactly
-  that decimal, whatever mark is remembered. A comma before a cell's last digits is read as thousands
-  only if there are exactly three, and you said that the supplier uses points or the cell has another
-  comma. Catching a comma that split a cell in two, or was lost, is only tested.
-- Each line that isn't blank, in a file that's read as a table, is in exactly one row, which is either
-  an item or set aside with a reason. The two tables get as many rows as there are of each. Python's
-  part in that is checked on every call, and a file is refused if its rows don't add up.
-- Recording a correction changes nothing that's remembered for another supplier. A remembered column
-  is used only if every candidate now was a candidate then.
+The proofs start from a file's cells, once they're split and their spaces are tidied, and end at the
+cells that are given to the CSV writer. They cover runs that don't crash.
+
+- **The cost column.** It's never settled while even one row of the table has a price, with decimals
+  or a currency, in another column, unless that column's whole heading names something else or you've
+  chosen between those two before. The same goes for a cell that looks like `4.20/kg`, and for a whole
+  number under a heading such as `Less 30%`. Unless you chose it, the cost's heading reads as a cost or
+  a plain price, and has no word for retail. Which cells read as prices, what headings mean, other
+  whole numbers and notes about retail are only tested.
+- **Doubts.** Nothing is imported from a file whose columns are in doubt. Such a file raises a question,
+  as does one that wasn't read, and the import then doesn't exit with 0. The questions' words and
+  commands, and the questions about rows, are only tested.
+- **An item.** Its code, description, pack size, barcode and cost are from its own row, in the columns
+  that were settled. Its currency is only tested.
+- **Its cost.** That's above zero, and is exactly what the cell's digits say, rounded half up to four
+  places. So `4.50` and `4,50` are never 450, whatever mark is remembered. A cell with two readings,
+  such as `1,250`, is read only by the mark that you gave. In a comma-separated file, neither half of an
+  unquoted `0,45` is taken, unless you said that the supplier uses points. Other splits, a comma that
+  was lost, ignoring a mark that the file contradicts, and refusing signs, units and pence are only
+  tested.
+- **Repeats.** No supplier, code and pack size is in the list twice. Of the rows that would otherwise
+  come through, the first does if they agree on the cost and currency, and none does if they don't.
+- **The tables.** Each file in the folder that isn't hidden is read or reported. Each line that isn't
+  blank, in a file that's read, is in exactly one row. That row goes to `prices.csv` once, with
+  exactly its cost under `Cost`, or else to `set-aside.csv` with a reason. Python's part in that is
+  checked on every call, and a file is refused if its rows don't add up.
+- **Corrections.** A file is read with what's saved for the supplier that its name gives, and with
+  nothing else. Correcting or forgetting one supplier changes no other's, and an import changes none.
+  A remembered column is used only if every candidate now was a candidate then, and a file isn't
+  settled against a choice that applies. Finding the column that you named is only tested, and so is
+  saving and loading the JSON.
+- **Names.** A name that gives no supplier imports nothing and saves nothing. One with only words such
+  as `prices`, `jan`, `2027` and `v2` gives none. Only such words and two-digit numbers are dropped from
+  any other. Splitting a name into words, which words those are, and refusing other forms such as
+  `6-1-27` are only tested.
+- **Your suppliers' files.** An import saves nothing but its three files, and those only after OUT was
+  found to be outside the suppliers' folder. Refusing a link in OUT is only tested.
 
 ## What's only tested
 The rest: decoding, choosing the dialect, finding the table, the scores, the assignment (against
-trying every one), naming suppliers and refusing a name that gives none, finding repeats, the text
-that's written, and how the proved steps are joined up. So are saving corrections through a crash,
-and two commands at once. The program's limits, enforced as it runs, let it write only to the output
-folder and its corrections.
+trying every one), quoting the CSV, line numbers and the summary. The proofs mostly say what can't go
+wrong, so that a clear file is settled, and that its sound rows come through, is tested too, on
+made-up files. So are saving corrections through a crash, and two commands at once. The program's
+limits, enforced as it runs, let it write only to the output folder and its corrections.
+
 A file of 300,000 rows takes about 5 seconds and 460 MB.
