@@ -180,3 +180,9 @@ test "a file is read only if a word of its name could be the supplier's" (
   words.insert(Int(place) % (words.size + 1), "Acme")
   expect take_in("{words.join(gap.text)}.csv", file).supplier.contains("acme")
 }
+
+test "a second price holds the file, though something is written beside it" {
+  cell = each("4.20*", "4.20 SEK", "£4.20+VAT")
+  expect take_in("acme.csv", "Code,Name,Price,Yours\nA1,Beans,6.00,{cell}\n").verdict
+    is :in_doubt(_)
+}
