@@ -134,3 +134,32 @@ test "amounts are asked about if any word of their heading isn't understood" (
   cell = "{cents / 100}.{(cents % 100).zero_pad(2)}"
   expect (heading, is_offered_as_cost(heading, cell)) == (heading, true)
 }
+
+test "an amount is asked about, whatever is written beside it" (cents: Cents, has_comma: Bool) {
+  amount = "{cents / 100}{if has_comma { "," } else { "." }}{(cents % 100).zero_pad(2)}"
+  for before in ["", "*", "(", "-", "=\"", "US$", "kr ", "SEK", "from £", "10+ @ ", "Now "] {
+    for after in ["", "*", "†", ")", "\"", " SEK", " zł", " net", "+VAT", " a case", " (10+)"] {
+      cell = "{before}{amount}{after}"
+      expect (cell, is_offered_as_cost("Yours", cell)) == (cell, true)
+    }
+  }
+}
+
+test "a whole amount is asked about, though it has a currency or a footnote" {
+  cell = each("420 SEK", "kr 420", "¥420", "£420*", "420*", "1 420 Kč")
+  expect is_offered_as_cost(each("Yours", "Less 30%"), cell, "600")
+}
+
+test "a measure, a date or a description isn't an amount" {
+  cell = each(
+    "0.75L",
+    "6 x 0,75",
+    "1.5 kg",
+    "2.5 litres",
+    "4.5%",
+    "06.01.2027",
+    "Chocolate bar PMP £1.00",
+    "7 Up",
+  )
+  expect not is_offered_as_cost(each("Product", "Info"), cell)
+}
