@@ -53,8 +53,9 @@ None.
   comes through only if the supplier is known to use points.
 - If a file's name or notes speak of retail prices, and no column is plainly headed as a retail
   price, the cost column is asked about.
-- A column holds amounts if even one of its cells is a number, a price, or a price with a unit, such
-  as `4.20/kg` or `45p`. So one `0.75` among the packs under `Size` raises the question.
+- A column holds amounts if even one of its cells is a number or a price, whatever is beside it, as in
+  `4.20/kg`, `45p`, `4.20*` or `420 SEK`. So one `0.75` among the packs under `Size` raises the
+  question. A measure such as `0.75L` isn't an amount, and nor is a number after two or more words.
 - A column of whole numbers is taken for counts, unless the file's prices are whole too, or its
   heading is worded like a price, as with "trade", "net", "less", `%` or a leading "per". Under a
   heading for a pack or an item, the prices must be whole, and the heading must be worded like a

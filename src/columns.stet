@@ -1,5 +1,6 @@
 // Describes each column by its heading and contents, and scores it for each field.
 import unicode
+import ./amounts
 import ./headings { Heading, Meaning }
 import ./money { Amount }
 
@@ -32,6 +33,7 @@ pub data Column {
   looks: List<Look>,     // There's one for each cell that isn't blank.
   distinct_count: Size,
   has_digits: Bool,
+  has_amount: Bool,  // A cell has an amount of money in it, even if that can't be imported.
   samples: List<Text>,
   typical_price: Amount?,  // The median of the prices that have decimals.
 }
@@ -52,18 +54,22 @@ pub spec fn is_price(cell: Text) -> Bool {
 pub fn describe(title: Str, cells: [Text]) -> Column {
   // No cell with a price in it goes unnoticed.
   claim every cell in cells {
-    if is_price(cell) { result.looks.has(:money) and result.has_digits }
+    if is_price(cell) { result.has_amount and result.has_digits }
   }
 
   filled = cells.filter(cell => not cell.is_empty())
   distinct = Set.of(filled).keys()
   prices = filled.filter_map(cell => decimal_price(cell)).sorted()
+  looks = filled.map(cell => look_of(cell))
   Column {
     title,
     key: unicode.lower(title),
     heading: headings.read(title),
     rules_out_cost: headings.rules_out_cost(title),
-    looks: filled.map(cell => look_of(cell)),
+    has_amount: looks.has(:money)
+      or looks.has(:unit_price)
+      or distinct.any(cell => amounts.is_in(cell)),
+    looks,
     distinct_count: distinct.size,
     has_digits: filled.any(cell => has_digit(cell)),
     samples: distinct.first_items(sample_count),
@@ -78,8 +84,7 @@ pub fn describe_all(titles: [Text], body: [List<Text>]) -> List<Column> {
       and column.heading == headings.read(titles[at])
       and column.rules_out_cost == headings.rules_out_cost(titles[at])
       and every cells in body {
-        at < cells.size
-          and if is_price(cells[at]) { column.looks.has(:money) and column.has_digits }
+        at < cells.size and if is_price(cells[at]) { column.has_amount and column.has_digits }
       }
   }
 
@@ -148,9 +153,11 @@ fn Column.contents_points(self, field: Field) -> Int {
 }
 
 fn look_of(cell: Str) -> Look {
-  if cell.bytes.all(byte => byte.is_digit()) {
-    if cell.size is 8 | 12..=14 { return :barcode }
-    return if cell.size <= 3 and not cell.starts_with("0") { :small_number } else { :number }
+  // A star marks a footnote.
+  bare = cell.trim_suffix("*")
+  if not bare.is_empty() and bare.bytes.all(byte => byte.is_digit()) {
+    if bare.size is 8 | 12..=14 { return :barcode }
+    return if bare.size <= 3 and not bare.starts_with("0") { :small_number } else { :number }
   }
 
   if money.read_price(cell) is not none { return :money }

@@ -41,15 +41,14 @@ type Decision = use(Size?) | ask(Cause)
 // A column that a buyer would take for some price other than the retail one. Whatever a heading is
 // taken to mean, only the whole of it can excuse a column of amounts.
 spec fn shows_a_price(column: Column) -> Bool {
-  has_price = column.looks.has(:money) or column.looks.has(:unit_price)
   has_whole_price =
     column.heading.hints_at_price and (column.looks.has(:small_number) or column.looks.has(:number))
   match column.heading.meaning {
     :cost => true
     :price | :doubtful_price => column.has_digits
-    :pack | :item => has_price
-    :unknown => has_price or has_whole_price
-    else => (has_price or has_whole_price) and not column.rules_out_cost
+    :pack | :item => column.has_amount
+    :unknown => column.has_amount or has_whole_price
+    else => (column.has_amount or has_whole_price) and not column.rules_out_cost
   }
 }
 
@@ -197,7 +196,7 @@ fn could_be_cost(column: Column, all: [Column]) -> Bool {
 
 // One amount is enough, since a supplier may put "POA" or a dash in all the other rows.
 fn holds_amounts(column: Column, all: [Column]) -> Bool {
-  if column.looks.has(:money) or column.looks.has(:unit_price) { return true }
+  if column.has_amount { return true }
   if not column.looks.any(look => look is :small_number | :number) { return false }
 
   // Whole numbers are taken for counts, unless the heading or the other prices suggest otherwise.
