@@ -186,3 +186,8 @@ test "a second price holds the file, though something is written beside it" {
   expect take_in("acme.csv", "Code,Name,Price,Yours\nA1,Beans,6.00,{cell}\n").verdict
     is :in_doubt(_)
 }
+
+test "a note about retail prices holds the file, though it splits into as many cells as an item" {
+  file = "Code,Name,Price\nA1,Beans,6.00\nPlease note, prices are RRP, less 30%\n"
+  expect imported_codes(take_in("acme.csv", file)).is_empty()
+}
