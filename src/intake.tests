@@ -191,3 +191,38 @@ test "a note about retail prices holds the file, though it splits into as many c
   file = "Code,Name,Price\nA1,Beans,6.00\nPlease note, prices are RRP, less 30%\n"
   expect imported_codes(take_in("acme.csv", file)).is_empty()
 }
+
+test "a note about retail prices raises the question, whatever its shape and place" {
+  separator = each(Separator.all).text
+  (before, after) = each(
+    ("All prices are ", ""),
+    ("Note_prices are ", "_less 30%"),
+    ("Please note_prices are ", "_see terms_thanks"),
+    ("All prices are_", ""),
+    ("\"Trade\" customers: prices are ", ""),
+    ("\"Note: prices are ", ""),
+  )
+  note = "{before}RRP{after}".replace("_", separator)
+  lines =
+    ["Code_Name_Price", "A1_Beans_6.00", "A2_Peas_5.00"].map(line => line.replace("_", separator))
+  for at in 0..=lines.size {
+    file = (lines[..at] + [note] + lines[at..]).join("\n")
+    expect (file, imported_codes(take_in("acme.csv", file))) == (file, [])
+  }
+}
+
+test "a word for retail counts in the plural, or when it's run together with another" {
+  words = each("RRPs", "RRP2027", "2027rrp", "retailprices", "Verkaufspreise")
+  table_alone = "Code,Price\nA1,6.00\n"
+  expect imported_codes(take_in("acme.csv", "{words}\n{table_alone}")).is_empty()
+  expect imported_codes(take_in("acme {words}.csv", table_alone)).is_empty()
+}
+
+test "a word for retail in an item, or in the table's own headings, isn't a note" {
+  file = each(
+    "Code,Name,Price\nA1,PVC tape (retail pack),6.00\n",
+    "Code,Retail barcode,Price\nA1,5012345678900,6.00\nCode,Retail barcode,Price\n",
+    "Prices for retailers\nCode,Price\nA1,6.00\n",
+  )
+  expect imported_codes(take_in("acme.csv", file)) == ["A1"]
+}
