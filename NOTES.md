@@ -52,7 +52,8 @@ None.
 - In a comma-separated file, a cost that would make a decimal with the cell beside it, as in `6,12`,
   comes through only if the supplier is known to use points.
 - If a file's name or notes speak of retail prices, and no column is plainly headed as a retail
-  price, the cost column is asked about.
+  price, the cost column is asked about. Any row with no number of its own is a note, as is any that
+  doesn't fit the table.
 - A column holds amounts if even one of its cells is a number or a price, whatever is beside it, as in
   `4.20/kg`, `45p`, `4.20*` or `420 SEK`. So one `0.75` among the packs under `Size` raises the
   question. A measure such as `0.75L` isn't an amount, and nor is a number after two or more words.

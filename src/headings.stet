@@ -91,6 +91,8 @@ const code_companions = "{Kind.item.words} stock order cat catalogue supplier ou
 // What something may be given for each of, as in "Weight per case".
 const per_units = "unit each item case pack outer bottle kg l litre"
 
+const digits = ascii_set("0123456789")
+
 const vocabulary: Map<Text, Kind> = build_vocabulary()
 
 fn build_vocabulary() -> Map<Text, Kind> {
@@ -138,8 +140,18 @@ fn Subject.is_companion(self, word: Str) -> Bool {
   @companions.words().has(word) or word is "unit" | "each" or is_month(word) or is_year(word)
 }
 
-// Whether a note, such as "All prices are RRP", speaks of retail prices.
 pub fn mentions_retail(text: Str) -> Bool { words_of(text).any(word => kind_of(word) == :retail) }
+
+// Whether a note or a file's name speaks of retail prices, even as "RRPs" or "RRP2027". This can
+// allow more than a heading does, since it only ever raises a question.
+pub fn speaks_of_retail(note: Str) -> Bool {
+  words_of(note).any(word => {
+    letters = word.trim_chars(digits)
+    ["", "s", "e", "price", "prices", "pricelist"].any(ending => {
+      letters.strip_suffix(ending) is some(stem) and kind_of(stem) == :retail
+    })
+  })
+}
 
 pub fn is_month(word: Str) -> Bool { kind_of(word) == :month }
 

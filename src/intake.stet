@@ -124,7 +124,8 @@ fn interpret(file: Str, supplier: Str, read: Sheet, known: Corrections) -> Intak
   }
 
   all = columns.describe_all(read.layout.headings, read.body())
-  has_retail_note = headings.mentions_retail(file) or notes_mention_retail(read)
+  has_retail_note =
+    headings.speaks_of_retail(file) or read.notes().any(note => headings.speaks_of_retail(note))
   verdict = mapping.decide(all, has_retail_note, known)
   (fates, cost_heading) = match verdict {
     :settled(chosen) =>
@@ -148,13 +149,4 @@ spec fn accounts_for(entries: [Entry], all_lines: [Text]) -> Bool {
     and every at in 0..all_lines.size {
       all_lines[at].is_blank() or any entry in entries { entry.start <= at < entry.end }
     }
-}
-
-fn notes_mention_retail(read: Sheet) -> Bool {
-  for at, row in read.rows {
-    is_note = read.layout.roles[at] is :left_out(:above_table | :note | :misshapen)
-    if is_note and row.cells.any(cell => headings.mentions_retail(cell)) { return true }
-  }
-
-  false
 }

@@ -1,6 +1,7 @@
 // Reads a file as a table. Python's Sniffer proposes a dialect, and the shapes of the rows decide.
 import ./layout { Layout }
 import ./lines
+import ./money
 import ./python_csv { Dialect, PythonCsv }
 import ./rows { Row }
 
@@ -46,6 +47,24 @@ pub fn Sheet.body(self) -> List<List<Text>> {
   }
 
   body
+}
+
+// The lines that are neither the table's headings nor an item. A note may happen to split into as
+// many cells as an item, or into none, so it's known by having no price, and is given as written.
+pub fn Sheet.notes(self) -> List<Text> {
+  var notes = List<Text>()
+  for at, row in @rows {
+    is_note = match @layout.roles[at] {
+      :body | :left_out(:other_table) => row.cells.all(cell => money.read_price(cell) is none)
+      :left_out(:heading) =>
+        row.cells.any(cell => not cell.is_empty() and not @layout.headings.has(cell))
+      :left_out(_) => true
+    }
+
+    if is_note { notes.extend(@lines[row.start..row.end]) }
+  }
+
+  notes
 }
 
 // A guess only saves work, so a Sniffer that runs out of time has just made none.
