@@ -226,3 +226,8 @@ test "a word for retail in an item, or in the table's own headings, isn't a note
   )
   expect imported_codes(take_in("acme.csv", file)) == ["A1"]
 }
+
+test "rows under a section's own price heading aren't imported as costs" {
+  file = "Code,Name,Cost\nA1,Beans,4.00\nGift range,,Selling price\nB1,Hamper,60.00\n"
+  expect imported_codes(take_in("acme.csv", file)) == ["A1"]
+}
