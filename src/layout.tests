@@ -75,3 +75,16 @@ test "unknown headings are recognized when they come again in another order" {
   lines = ["Koodi;Hinta;Ovh", "A;1;2", "Koodi;Ovh;Hinta", "B;4;3", "Koodi;Hinta;Ovh", "C;5;6"]
   expect roles_of(lines) == ["heading", "body", "heading", "other_table", "heading", "body"]
 }
+
+test "any other price heading over a price column starts a second table" {
+  lead = each(";", "Gift range;", ";Gifts", "Christmas 2027;", "Ref;Goods")
+  prices = each("RRP;", "Selling price;", "Shelf price;Our offer", ";Cost", "List price;Net each")
+  lines = ["Code;Name;Cost;RRP", "A1;Beans;4.00;6.00", "{lead};{prices}", "B1;Peas;6.00;4.00"]
+  expect roles_of(lines.map(line => line[..])) == ["heading", "body", "heading", "other_table"]
+}
+
+test "words about a price don't end the table, in an item or under its headings" {
+  item = each("A2;;Call for price", "COD;Cod fillet;Market price", "DAIRY;;", "Frozen;;POA")
+  lines = ["Code;Name;Price", ";;ex VAT", "A1;Tea;4.00", item, "A3;Rice;2.00"]
+  expect roles_of(lines[..] + lines)?.last_items(3) is ["body", "body" | "note", "body"]
+}
