@@ -19,6 +19,10 @@ pub type Meaning =
   | other  // It mentions something that's none of these: "Weight" or "Less 30%".
   | unknown
 
+pub fn Meaning.is_a_price(self) -> Bool { self is :cost | :price | :doubtful_price | :retail }
+
+pub fn Meaning.names_an_item(self) -> Bool { self is :code | :description | :item }
+
 pub data Heading {
   meaning: Meaning,
   is_plain: Bool,        // Every word of it is in the vocabulary.

@@ -101,13 +101,16 @@ fn assign_roles(
 ) -> List<Role> {
   claim result.size == rows.size
 
-  var roles = List<Role>(), is_in_table = true
+  var roles = List<Role>(), is_in_table = true, follows_items = false
   for at, row in rows {
-    if at >= top and is_heading[at] { is_in_table = named_part(row.cells) == names }
+    // Straight under the headings, a row such as ",,ex VAT" is just the rest of them.
+    starts_table = is_heading[at] or (follows_items and renames_a_price(row.cells, names))
+    if at >= top and starts_table { is_in_table = named_part(row.cells) == names }
+    follows_items = not starts_table and (follows_items or (at >= top and is_priced(row.cells)))
     roles.push(
       if at < top {
         :left_out(:above_table)
-      } else if is_heading[at] {
+      } else if starts_table {
         :left_out(:heading)
       } else if not is_in_table {
         :left_out(:other_table)
@@ -135,17 +138,41 @@ fn looks_like_heading(cells: [Text]) -> Bool {
   readings = cells.filter_map(cell => money.read_price(cell)?.reading)
   if filled_count(cells) < 2 or readings.any(reading => reading is not :whole(_)) { return false }
 
-  var meanings = Set<Meaning>()
-  for cell in cells {
-    heading = headings.read(cell)
-    is_currency = money.Currency.named(cell) is not none
-    if heading.is_plain and heading.meaning != :unknown and not is_currency {
-      meanings.add(heading.meaning)
+  meanings = Set.of(cells.map(cell => plain_meaning(cell)).filter(meaning => meaning != :unknown))
+  if not readings.is_empty() { return meanings.size >= 3 }
+  meanings.size >= 2 or meanings.any(meaning => meaning is :cost | :price | :retail)
+}
+
+// Whether a row such as "Gift range,,Selling price" puts a new heading over one of the prices. An
+// item such as "COD,Cod fillet,Market price" has more than a title beside that.
+fn renames_a_price(cells: [Text], names: [Text]) -> Bool {
+  if cells.size < names.size or cells.any(cell => money.read_price(cell) is not none) {
+    return false
+  }
+
+  var is_renamed = false, others = List<Text>()
+  for at, cell in cells.first_items(names.size) {
+    if cell.is_empty() { continue }
+    if not headings.read(names[at]).meaning.is_a_price() {
+      others.push(cell)
+    } else if headings.read(cell).meaning.is_a_price() and cell != names[at] {
+      is_renamed = true
     }
   }
 
-  if not readings.is_empty() { return meanings.size >= 3 }
-  meanings.size >= 2 or meanings.any(meaning => meaning is :cost | :price | :retail)
+  is_renamed
+    and not others.any(cell => looks_like_code(cell))
+    and (others.size <= 1 or others.any(cell => plain_meaning(cell).names_an_item()))
+}
+
+fn looks_like_code(cell: Str) -> Bool {
+  cell.bytes.any(byte => byte.is_digit()) and not cell.has(' ')
+}
+
+// What a cell means as a heading, if every word of it is known.
+fn plain_meaning(cell: Str) -> Meaning {
+  heading = headings.read(cell)
+  if heading.is_plain and money.Currency.named(cell) is none { heading.meaning } else { :unknown }
 }
 
 // For headings in words that aren't known.
