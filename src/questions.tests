@@ -54,3 +54,8 @@ test "trouble that she can only mend in the file is raised too" {
 test "a few bad rows aren't a question" {
   expect asked_about("Code;Cost\nA;1.00\nB;POA") == ["There are no questions."]
 }
+
+test "a smaller table is asked about, though it comes first" {
+  file = "Code;Cost\nA;4.00\nCode;Price\nA;6.00\nB;7.00"
+  expect asked_about(file)[0].contains("second table")
+}
