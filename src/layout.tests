@@ -88,3 +88,24 @@ test "words about a price don't end the table, in an item or under its headings"
   lines = ["Code;Name;Price", ";;ex VAT", "A1;Tea;4.00", item, "A3;Rice;2.00"]
   expect roles_of(lines[..] + lines)?.last_items(3) is ["body", "body" | "note", "body"]
 }
+
+type RowCount = Int where 1 <= it <= 4
+
+test "of several tables, in any order, one is read and the others are second tables" (
+  first: RowCount,
+  second: RowCount,
+  third: RowCount,
+) {
+  lines = ["Prices;January", "Account;40213"][..]
+    + ["Code;Cost"]
+    + List.filled(first, "A;1.00")
+    + ["SKU;Name;Price"]
+    + List.filled(second, "B;Tea;2.00")
+    + ["Item;Trade;RRP"]
+    + List.filled(third, "C;3.00;4.00")
+  roles = roles_of(lines) else panic("there's a table")
+  largest = max(first, max(second, third))
+  expect roles[..2] == ["above_table", "above_table"]
+  expect roles.count(role => role == "body") == largest
+  expect roles.count(role => role == "other_table") == first + second + third - largest
+}
