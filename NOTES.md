@@ -37,7 +37,8 @@ None.
 - A row with too many or too few cells is set aside, even if the difference is blank cells, unless
   most rows end in the same extra separators.
 - Only a file's largest table is imported. Rows under different headings are set aside, even if just
-  one price is headed anew, as by `Gift range,,Selling price`.
+  one price is headed anew, as by `Gift range,,Selling price`. They raise a question, whether they
+  come before that table or after it.
 - An item needs a code and a cost. Its other fields are as the supplier wrote them, with the spaces
   tidied. A total, or a code such as `5.01E+12`, is set aside.
 - Rows with the same supplier, code and pack size are one item. If their costs agree, the first comes

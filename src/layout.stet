@@ -44,7 +44,8 @@ pub fn find(rows: [Row]) -> Layout? {
   Layout { headings: List.filled(width, ""), has_known_headings: false, roles }
 }
 
-// Returns where the headings that have the most priced rows under them first appear.
+// Returns where the headings that have the most priced rows under them first appear. A letterhead
+// loses a tie.
 fn main_heading(rows: [Row], is_heading: [Bool]) -> Size? {
   var first_seen = Map<List<Text>, Size>(), priced_rows = Map<Size, Int>(), current: Size? = none
   for at, row in rows {
@@ -55,7 +56,8 @@ fn main_heading(rows: [Row], is_heading: [Bool]) -> Size? {
     }
   }
 
-  priced_rows.entry_list().min_by(entry => -entry.value)?.key
+  priced_rows.entry_list()
+    .min_by(entry => (-entry.value, not heads_items(rows[entry.key].cells)))?.key
 }
 
 fn below_heading(rows: [Row], is_heading: [Bool], top: Size) -> Layout {
@@ -99,18 +101,19 @@ fn assign_roles(
   names: [Text],
   width: Size?,
 ) -> List<Role> {
+  require top <= rows.size
   claim result.size == rows.size
 
-  var roles = List<Role>(), is_in_table = true, follows_items = false
-  for at, row in rows {
+  var roles = roles_above(rows[..top], is_heading), is_in_table = true, follows_items = false
+  for at in top..rows.size {
+    row = rows[at]
+
     // Straight under the headings, a row such as ",,ex VAT" is just the rest of them.
     starts_table = is_heading[at] or (follows_items and renames_a_price(row.cells, names))
-    if at >= top and starts_table { is_in_table = named_part(row.cells) == names }
-    follows_items = not starts_table and (follows_items or (at >= top and is_priced(row.cells)))
+    if starts_table { is_in_table = named_part(row.cells) == names }
+    follows_items = not starts_table and (follows_items or is_priced(row.cells))
     roles.push(
-      if at < top {
-        :left_out(:above_table)
-      } else if starts_table {
+      if starts_table {
         :left_out(:heading)
       } else if not is_in_table {
         :left_out(:other_table)
@@ -121,6 +124,26 @@ fn assign_roles(
   }
 
   roles
+}
+
+// A smaller table may come before the main one.
+fn roles_above(rows: [Row], is_heading: [Bool]) -> List<Role> {
+  claim result.size == rows.size
+
+  var roles = List<Role>(), is_in_table = false
+  for at, row in rows {
+    if is_heading[at] { is_in_table = heads_items(row.cells) }
+    is_item = is_in_table and not is_heading[at] and is_priced(row.cells)
+    roles.push(:left_out(if is_item { :other_table } else { :above_table }))
+  }
+
+  roles
+}
+
+// Whether these are the headings of items and their prices, and not a letterhead's "Ref,Date".
+fn heads_items(cells: [Text]) -> Bool {
+  meanings = cells.map(cell => headings.read(cell).meaning)
+  meanings.any(meaning => meaning.is_a_price()) and meanings.any(meaning => meaning.names_an_item())
 }
 
 fn role_in_table(cells: [Text], width: Size?) -> Role {
