@@ -231,3 +231,14 @@ test "rows under a section's own price heading aren't imported as costs" {
   file = "Code,Name,Cost\nA1,Beans,4.00\nGift range,,Selling price\nB1,Hamper,60.00\n"
   expect imported_codes(take_in("acme.csv", file)) == ["A1"]
 }
+
+test "an item with no price doesn't keep the others from coming through" {
+  file = """
+    Code,Name,Pack,Cost,Notes
+    A1,Beans,Each,4.00,
+    A2,Peas,Each,POA,PMP
+    A3,Rice,Case,5.00,
+    A4,Tea,Case,6.00,
+    """
+  expect imported_codes(take_in("acme.csv", file)) == ["A1", "A3", "A4"]
+}
