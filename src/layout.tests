@@ -109,3 +109,21 @@ test "of several tables, in any order, one is read and the others are second tab
   expect roles.count(role => role == "body") == largest
   expect roles.count(role => role == "other_table") == first + second + third - largest
 }
+
+test "an item with a code is an item, whatever headings its words could be" {
+  words = ["", "Case", "Stock", "Price", "Trade", "PMP", "Retail pack", "Barcode", "Delivery"]
+  cost = each("POA", "", "Call for price")
+  for pack in words {
+    for note in words {
+      item = "A2;Peas;{pack};{cost};{note}"
+      lines = ["Code;Name;Pack;Cost;Notes", "A1;Tea;Each;4.00;", item, "A3;Rice;Each;5.00;"]
+      expect (item, roles_of(lines.map(line => line[..])))
+        == (item, ["heading", "body", "body", "body"])
+    }
+  }
+}
+
+test "a row that heads the prices is still a heading, though it starts like an item" {
+  lines = ["Code;Cost;RRP", "A;1.00;2.00", each("Q1;RRP;Cost", "EAN13;Shelf;Code"), "B;4.00;3.00"]
+  expect roles_of(lines) == ["heading", "body", "heading", "other_table"]
+}
