@@ -39,6 +39,7 @@ None.
 - Only a file's largest table is imported. Rows under different headings are set aside, even if just
   one price is headed anew, as by `Gift range,,Selling price`. They raise a question, whether they
   come before that table or after it.
+- A row with a code under the code's heading isn't a row of headings, unless it heads a price too.
 - An item needs a code and a cost. Its other fields are as the supplier wrote them, with the spaces
   tidied. A total, or a code such as `5.01E+12`, is set aside.
 - Rows with the same supplier, code and pack size are one item. If their costs agree, the first comes
@@ -54,8 +55,8 @@ None.
 - In a comma-separated file, a cost that would make a decimal with the cell beside it, as in `6,12`,
   comes through only if the supplier is known to use points.
 - If a file's name or notes speak of retail prices, and no column is plainly headed as a retail
-  price, the cost column is asked about. Any row with no number of its own is a note, as is any that
-  doesn't fit the table.
+  price, the cost column is asked about. Any row with no number and no item code is a note, as is any
+  that doesn't fit the table.
 - A column holds amounts if even one of its cells is a number or a price, whatever is beside it, as in
   `4.20/kg`, `45p`, `4.20*` or `420 SEK`. So one `0.75` among the packs under `Size` raises the
   question. A measure such as `0.75L` isn't an amount, and nor is a number after two or more words.

@@ -25,7 +25,7 @@ pub data Layout {
 pub fn find(rows: [Row]) -> Layout? {
   claim if result is some(layout) { layout.roles.size == rows.size }
 
-  var is_heading = rows.map(row => looks_like_heading(row.cells))
+  var is_heading = known_headings(rows)
   if main_heading(rows, is_heading) is some(top) {
     return Layout { ..below_heading(rows, is_heading, top), has_known_headings: true }
   }
@@ -42,6 +42,18 @@ pub fn find(rows: [Row]) -> Layout? {
 
   roles = assign_roles(rows, is_heading, first, [], width)
   Layout { headings: List.filled(width, ""), has_known_headings: false, roles }
+}
+
+// Says which rows are headings in known words.
+fn known_headings(rows: [Row]) -> List<Bool> {
+  var is_heading = List<Bool>(), latest = List<Text>()
+  for row in rows {
+    found = looks_like_heading(row.cells) and not is_item_under(row.cells, latest)
+    if found { latest = row.cells }
+    is_heading.push(found)
+  }
+
+  is_heading
 }
 
 // Returns where the headings that have the most priced rows under them first appear. A letterhead
@@ -164,6 +176,23 @@ fn looks_like_heading(cells: [Text]) -> Bool {
   meanings = Set.of(cells.map(cell => plain_meaning(cell)).filter(meaning => meaning != :unknown))
   if not readings.is_empty() { return meanings.size >= 3 }
   meanings.size >= 2 or meanings.any(meaning => meaning is :cost | :price | :retail)
+}
+
+// Whether a row such as "A2,Peas,Case,POA,PMP" has a code where these headings say, and no heading
+// where they have a price.
+pub fn is_item_under(cells: [Text], heading: [Text]) -> Bool {
+  if not heads_items(heading) { return false }
+
+  var has_code = false
+  for at, title in heading {
+    cell = cells.get(at) else break
+    meaning = headings.read(title).meaning
+    is_known = plain_meaning(cell) != :unknown
+    if meaning.is_a_price() and is_known { return false }
+    if meaning is :code | :item and looks_like_code(cell) and not is_known { has_code = true }
+  }
+
+  has_code
 }
 
 // Whether a row such as "Gift range,,Selling price" puts a new heading over one of the prices. An

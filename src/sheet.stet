@@ -50,12 +50,14 @@ pub fn Sheet.body(self) -> List<List<Text>> {
 }
 
 // The lines that are neither the table's headings nor an item. A note may happen to split into as
-// many cells as an item, or into none, so it's known by having no price, and is given as written.
+// many cells as an item, or into none, so it's known by having no price and no code. It's given as
+// it was written.
 pub fn Sheet.notes(self) -> List<Text> {
   var notes = List<Text>()
   for at, row in @rows {
     is_note = match @layout.roles[at] {
       :body | :left_out(:other_table) => row.cells.all(cell => money.read_price(cell) is none)
+        and not layout.is_item_under(row.cells, @layout.headings)
       :left_out(:heading) =>
         row.cells.any(cell => not cell.is_empty() and not @layout.headings.has(cell))
       :left_out(_) => true
