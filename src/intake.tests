@@ -242,3 +242,13 @@ test "an item with no price doesn't keep the others from coming through" {
     """
   expect imported_codes(take_in("acme.csv", file)) == ["A1", "A3", "A4"]
 }
+
+test "a stray comma isn't hidden by a blank cell that was left off the end" {
+  file = """
+    Code,Name,RRP,Cost,Notes
+    A1,Beans,6.00,4.00
+    A2,Peas, garden,6.00,4.00
+    A3,Tea,6.00,4.00,New
+    """
+  expect imported_codes(take_in("acme.csv", file)) == ["A3"]
+}
