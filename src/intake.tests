@@ -1,3 +1,4 @@
+import ./answers
 import ./money
 import ./rows
 
@@ -251,4 +252,58 @@ test "a stray comma isn't hidden by a blank cell that was left off the end" {
     A3,Tea,6.00,4.00,New
     """
   expect imported_codes(take_in("acme.csv", file)) == ["A3"]
+}
+
+// What a hand-written row may have wrong with it.
+type Slip = sound | stray_comma | thousands_comma | stray_quotes
+data LooseLine { slip: Slip, has_last_cell: Bool }
+
+// `written` has the columns after the name, and only the last of them may be left off.
+table Tail    | headings: Str           | written: Str    | last: Str {
+  notes       | "RRP,Cost,Notes"        | "9.00,COST"     | "New"
+  pack_notes  | "RRP,Cost,Pack,Notes"   | "9.00,COST,6"   | "New"
+  tax_notes   | "RRP,Cost,VAT,Comments" | "9.00,COST,20"  | "New"
+  barcode     | "RRP,Cost,Barcode"      | "9.00,COST"     | "5012345678900"
+  retail_last | "Pack,Cost,RRP"         | "6 x 400g,COST" | "9.00"
+}
+
+test "in a file that leaves off blank cells, no item gets another cell's cost" (
+  tail: Tail,
+  lines: List<LooseLine>,
+) {
+  set_time_limit(120s)
+  var file: List<Text> = ["Code,Name,{tail.headings}"], costs = Map<Text, Text>()
+  var sound = List<Text>()
+  always = [
+    LooseLine { slip: :sound, has_last_cell: true },
+    LooseLine { slip: :sound, has_last_cell: false },
+  ]
+  for at, line in always[..] + lines {
+    cost = if line.slip is :thousands_comma { "1,234.50" } else { "{at + 1}.25" }
+    cells = tail.written.replace("COST", cost)
+    ending = if line.has_last_cell { ",{tail.last}" } else { "" }
+    match line.slip {
+      :sound | :thousands_comma => file.push("A{at},Peas,{cells}{ending}")
+      :stray_comma => file.push("A{at},Peas, garden,{cells}{ending}")
+      :stray_quotes => {
+        file.push("A{at},\"Pizza,{cells}{ending}")
+        file.push("B{at},Tray 10\",{tail.written.replace("COST", "77.00")},{tail.last}")
+      }
+    }
+
+    costs["A{at}"] = cost.replace(",", "")
+    if line.slip is :sound and line.has_last_cell { sound.push("A{at}") }
+  }
+
+  // She answers any question about the cost rightly.
+  contents = file.join("\n")
+  var memory = Memory.empty()
+  given = [answers.Answer { field: :cost, column: "Cost" }]
+  memory.correct("acme", answers.to_choices(take_in("acme.csv", contents), given), :point)
+
+  intake = take_in("acme.csv", contents, memory)
+  expect imported_codes(intake) == sound
+  for entry in intake.entries {
+    if entry.fate is :imported(item) { expect money.format(item.cost) == costs[item.code] }
+  }
 }
