@@ -152,6 +152,11 @@ fn Column.contents_points(self, field: Field) -> Int {
   if field is :code | :description { average * @distinct_count / @looks.size } else { average }
 }
 
+// Whether a cell is a price, a count or a pack size.
+pub fn is_figure(cell: Str) -> Bool {
+  look_of(cell) is :money | :unit_price | :small_number | :pack
+}
+
 fn look_of(cell: Str) -> Look {
   // A star marks a footnote.
   bare = cell.trim_suffix("*")

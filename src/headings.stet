@@ -129,6 +129,11 @@ pub fn read(text: Str) -> Heading {
 // Whether a heading, taken as a whole, plainly names something that isn't a cost.
 pub fn rules_out_cost(text: Str) -> Bool { Subject.all.any(subject => subject.is_named_by(text)) }
 
+// Whether a heading is for something that's never a count or a price.
+pub fn is_for_text(text: Str) -> Bool {
+  read(text).meaning is :description | :barcode | :currency or Subject.remark.is_named_by(text)
+}
+
 // What follows "per" or a slash is never the subject: "Price per retail unit" is a cost.
 fn Subject.is_named_by(self, text: Str) -> Bool {
   words = words_of(text.replace("/", " per "))

@@ -307,3 +307,8 @@ test "in a file that leaves off blank cells, no item gets another cell's cost" (
     if entry.fate is :imported(item) { expect money.format(item.cost) == costs[item.code] }
   }
 }
+
+test "a file whose items are all whole isn't suspected of a stray comma" {
+  file = "Code,Name,Cost,RRP,Notes\nA1,Oven,120,199.99,\nA2,Tea,4.00,6.00,2.50\nMinimum order,250\n"
+  expect imported_codes(take_in("acme.csv", file)) == ["A1", "A2"]
+}

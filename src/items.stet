@@ -1,6 +1,7 @@
 // Gives every row of a sheet its fate: it's an item, or it's set aside for a reason.
 import ./columns { Column }
 import ./costs { Problem, Reader }
+import ./headings
 import ./layout { Stray }
 import ./mapping { Mapping }
 import ./money { Amount, Currency, Mark }
@@ -18,6 +19,7 @@ pub data Item {
 pub type Reason =
   | layout(Stray)
   | waiting_for_columns
+  | slipped
   | no_code
   | rounded_code
   | total
@@ -31,6 +33,7 @@ pub fn Reason.message(self) -> Text {
   match self {
     :layout(stray) => stray.message
     :waiting_for_columns => "waiting for your answer on which column is which"
+    :slipped => "it may be a short row, with a stray separator that moved its cells along"
     :no_code => "there's no item code"
     :rounded_code => "a spreadsheet has rounded the item code"
     :total => "it's a total"
@@ -83,12 +86,27 @@ pub fn read_all(sheet: Sheet, all: [Column], mapping: Mapping, stated_mark: Mark
 
   separator = sheet.dialect.separator
   reader = Reader.new(sheet.body(), mapping.cost, all[mapping.cost], separator, stated_mark)
+  has_short_rows = sheet.has_short_rows(mapping.cost)
   List.filled_by(sheet.rows.size, at => {
+    cells = sheet.rows[at].cells
     match sheet.layout.roles[at] {
-      :body => read_row(sheet.rows[at].cells, mapping, reader)
+      :body if has_short_rows and may_have_slipped(cells, sheet, mapping.cost) =>
+        :set_aside(:slipped)
+      :body => read_row(cells, mapping, reader)
       :left_out(stray) => :set_aside(:layout(stray))
     }
   })
+}
+
+// A stray separator gives a short row the right width. Its last figure is then under a heading such
+// as "Notes", or its cost is the 1 of an unquoted 1,234.50.
+fn may_have_slipped(cells: [Text], sheet: Sheet, cost: Size) -> Bool {
+  next = cells.get(cost + 1) else return false
+  last = cells.size - 1
+  is_split = sheet.dialect.separator == ","
+    and next.has('.')
+    and money.read_price("{cells[cost]},{next}") is not none
+  is_split or (columns.is_figure(cells[last]) and headings.is_for_text(sheet.layout.headings[last]))
 }
 
 // The fates of a sheet whose columns are in doubt.

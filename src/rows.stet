@@ -1,6 +1,7 @@
 // A file's rows. Nothing can be proved about the Python that splits them, so its answer is checked
 // here against the file's lines.
 import unicode
+import ./money
 import ./python_csv { Dialect, PythonCsv, Record }
 
 // A row covers lines[start..end]. It has no cells if a stray quote leaves them in doubt.
@@ -45,12 +46,20 @@ fn place(records: [Record], lines: [Text], separator: Str) -> List<Row>? {
 }
 
 // Two stray inch marks can quote everything between them, which would join one row's code to a
-// later row's cost. The sign of that is a whole row's worth of separators inside the cells.
+// later row's cost. The sign of that is a whole row's worth of separators inside the cells, or,
+// since a row may be short, a price between them.
 fn trusted_cells(record: Record, separator: Str) -> List<Text> {
   cells = record.cells else return []
-  has_swallowed_row =
-    record.line_count > 1 and cells.sum(cell => cell.count(separator)) >= cells.size - 1
+  has_swallowed_row = record.line_count > 1
+    and (cells.sum(cell => cell.count(separator)) >= cells.size - 1
+      or cells.any(cell => has_swallowed_price(cell, separator)))
   if has_swallowed_row { [] } else { cells.map(cell => tidy(cell)) }
+}
+
+fn has_swallowed_price(cell: Str, separator: Str) -> Bool {
+  (first_line, some(_)) = cell.cut('\n') else return false
+  (_, some(later_cells)) = first_line.cut_text(separator) else return false
+  later_cells.split_text(separator).any(piece => money.read_price(piece) is not none)
 }
 
 // Trims the text, and turns each run of white space in it into one space.

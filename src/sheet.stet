@@ -49,6 +49,18 @@ pub fn Sheet.body(self) -> List<List<Text>> {
   body
 }
 
+// Whether a row has a price in this column and then stops short, as when blank cells are left off.
+pub fn Sheet.has_short_rows(self, cost: Size) -> Bool {
+  for at, row in @rows {
+    is_short = @layout.roles[at] is :left_out(:misshapen) and row.cells.size < @layout.headings.size
+    if is_short and row.cells.get(cost) is some(cell) and money.read_price(cell) is not none {
+      return true
+    }
+  }
+
+  false
+}
+
 // The lines that are neither the table's headings nor an item. A note may happen to split into as
 // many cells as an item, or into none, so it's known by having no price and no code. It's given as
 // it was written.
