@@ -312,3 +312,15 @@ test "a file whose items are all whole isn't suspected of a stray comma" {
   file = "Code,Name,Cost,RRP,Notes\nA1,Oven,120,199.99,\nA2,Tea,4.00,6.00,2.50\nMinimum order,250\n"
   expect imported_codes(take_in("acme.csv", file)) == ["A1", "A2"]
 }
+
+fn imported_costs(file: Str, mark: money.Mark) -> List<Text> {
+  var memory = Memory.empty()
+  memory.correct("acme", [], mark)
+  take_in("acme.csv", file, memory).entries.filter_map(entry => {
+    if entry.fate is :imported(item) { money.format(item.cost) } else { none }
+  })
+}
+
+test "a remembered point isn't used for a file whose retail prices have commas" {
+  expect imported_costs("Code;Cost;RRP\nA1;1,250;1,99\nA2;2,125;2,99\n", :point).is_empty()
+}
