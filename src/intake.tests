@@ -324,3 +324,35 @@ fn imported_costs(file: Str, mark: money.Mark) -> List<Text> {
 test "a remembered point isn't used for a file whose retail prices have commas" {
   expect imported_costs("Code;Cost;RRP\nA1;1,250;1,99\nA2;2,125;2,99\n", :point).is_empty()
 }
+
+test "a cost with two readings follows the remembered mark only if no price shows the other" {
+  heading = each("RRP", "Retail price inc VAT")
+
+  // These are written with a decimal comma, and are turned around for a point.
+  with_comma = each(
+    "A1;1,250;1,99",
+    "A1;1,250;1.999,00 €",
+    "A1;1,250;2,-",
+    "A1;1,250;\nA2;POA;0,999",
+    "A1;1,250;\nA2;POA;1.000.000",
+  )
+  with_point = with_comma.replace(",", "_").replace(".", ",").replace("_", ".")
+  for (rows, shown, other) in [
+    (with_comma, money.Mark.comma, money.Mark.point),
+    (with_point, money.Mark.point, money.Mark.comma),
+  ] {
+    file = "Code;Cost;{heading}\n{rows}\n"
+    expect (file, imported_costs(file, other)) == (file, [])
+    expect (file, imported_costs(file, shown)) == (file, ["1.25"])
+  }
+}
+
+test "a code or a weight doesn't contradict the remembered mark, nor does RRP if the costs agree" {
+  expect imported_costs("Code;Cost;Weight\n10.25;1,250;0.75\n", :comma) == ["1.25"]
+  expect imported_costs("Code;Cost;RRP\nA1;1,250;1.99\nA2;4,50;6.99\n", :comma) == ["1.25", "4.50"]
+}
+
+test "a dash after a cost shows its own decimal mark" {
+  expect imported_costs("Code;Cost\nA1;1.250,-\n", :point).is_empty()
+  expect imported_costs("Code;Cost\nA1;1.250,-\n", :comma) == ["1250.00"]
+}
