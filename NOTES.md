@@ -74,7 +74,8 @@ None.
 - A chosen column is known by its heading, so it may move. Without a heading of its own, it's known
   by its place, and by how its prices rank among the other columns'.
 - She's asked again if that column goes, or if a new candidate or a note about retail appears.
-- A remembered decimal mark is ignored for a file in which any cost plainly has the other mark. If a
+- A remembered decimal mark is ignored for a file in which any cost plainly has the other mark, as
+  `4,50` and `9,-` do. If no cost shows a mark, the other columns that are headed as prices count. If a
   file has both, its costs with two readings are set aside, and no answer releases them.
 - What's saved under a name with no supplier in it, such as `price`, is never used, but `forget`
   can drop it.

@@ -30,24 +30,27 @@ pub type Reader {
 }
 
 // `stated_mark` is the buyer's word for this supplier. It's ignored if the file contradicts it.
+// If no cost shows a mark, the columns that are headed as `prices` may.
 pub fn Reader.new(
   body: [List<Text>],
   at: Size,
   column: Column,
   separator: Str,
   stated_mark: Mark?,
+  prices: [Size] = [],
 ) -> Reader {
   claim result.at == at and result.is_comma_separated == (separator == ",")
   claim result.known_mark is none or result.known_mark == stated_mark
 
-  marks = body.filter_map(cells => shown_mark(cells[at]))
+  cost_marks = marks_in(body, [at])
+  marks = if cost_marks.is_empty() { marks_in(body, prices) } else { cost_marks }
   Reader {
     at,
     column,
     is_comma_separated: separator == ",",
     known_mark: if marks.all(mark => mark == stated_mark) { stated_mark } else { none },
     has_mixed_marks: marks.has(:point) and marks.has(:comma),
-    mostly_has_decimals: marks.size * 2 > body.size,
+    mostly_has_decimals: cost_marks.size * 2 > body.size,
   }
 }
 
@@ -91,8 +94,20 @@ fn Reader.may_have_lost_mark(self, cell: Str, amount: Amount) -> Bool {
     and amount.div(suspicious_ratio, :down) >= typical
 }
 
+fn marks_in(body: [List<Text>], places: [Size]) -> List<Mark> {
+  places.flat_map(at => body.filter_map(cells => shown_mark(cells[at])))
+}
+
+// Each of 4,50 and 9,- and 1.000.000 shows that the decimal mark is a comma.
 fn shown_mark(cell: Str) -> Mark? {
-  if (try money.read_price(cell)).reading is :decimal(_, mark) { mark } else { none }
+  match (try money.read_price(cell)).reading {
+    :decimal(_, mark) => mark
+    _ if cell.contains(",-") => :comma
+    _ if cell.contains(".-") => :point
+    :whole(_) if cell.has('.') => :comma
+    :whole(_) if cell.has(',') => :point
+    else => none
+  }
 }
 
 // Whether cells[at] and a cell beside it are like the 0 and the 45 of an unquoted 0,45.

@@ -85,7 +85,9 @@ pub fn read_all(sheet: Sheet, all: [Column], mapping: Mapping, stated_mark: Mark
   }
 
   separator = sheet.dialect.separator
-  reader = Reader.new(sheet.body(), mapping.cost, all[mapping.cost], separator, stated_mark)
+  prices =
+    List.filled_by(all.size, at => Size(at)).filter(at => all[at].heading.meaning.is_a_price())
+  reader = Reader.new(sheet.body(), mapping.cost, all[mapping.cost], separator, stated_mark, prices)
   has_short_rows = sheet.has_short_rows(mapping.cost)
   List.filled_by(sheet.rows.size, at => {
     cells = sheet.rows[at].cells
