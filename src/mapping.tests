@@ -139,3 +139,8 @@ test "she can overrule the scores, or say that a field isn't there" {
     == :settled(Mapping { code: 1, cost: 2, description: 0 })
   expect verdict_after(lines, :pack, none, lines) == asks(:code, :missing, [])
 }
+
+test "her choice between whole prices with no headings lapses if they change places" {
+  first = ["Code;;", "A1;4500;6000"]
+  expect verdict_after(first, :cost, 1, ["Code;;", "A1;6000;4500"]) is :in_doubt(_)
+}
