@@ -144,3 +144,23 @@ test "her choice between whole prices with no headings lapses if they change pla
   first = ["Code;;", "A1;4500;6000"]
   expect verdict_after(first, :cost, 1, ["Code;;", "A1;6000;4500"]) is :in_doubt(_)
 }
+
+// Whether the cost is asked about in `row`, after she chose the second column of `earlier`.
+fn is_asked_again(heading: Str, earlier: Str, row: Str) -> Bool {
+  verdict_after([heading, earlier], :cost, 1, [heading, row]) is :in_doubt(doubts)
+    and doubts.any(doubt => doubt.field is :cost)
+}
+
+type Units = Int where 1000 <= it <= 99_999
+
+test "a choice by place holds just while the prices rank as they did, however they're written" (
+  cost: Units,
+  margin: Units,
+) {
+  heading = each("Code;Price;Price", "Code;;")
+  (cost_ending, retail_ending) = each(("", ""), (".50", ".50"), ("", ".50"), (" €", " €"))
+  low = "{cost}{cost_ending}"
+  high = "{cost + margin}{retail_ending}"
+  expect not is_asked_again(heading, "A1;{low};{high}", "A1;{cost + 1}{cost_ending};{high}")
+  expect is_asked_again(heading, "A1;{low};{high}", "A1;{high};{low}")
+}
