@@ -42,15 +42,17 @@ pub fn Reader.new(
   claim result.at == at and result.is_comma_separated == (separator == ",")
   claim result.known_mark is none or result.known_mark == stated_mark
 
-  cost_marks = marks_in(body, [at])
-  marks = if cost_marks.is_empty() { marks_in(body, prices) } else { cost_marks }
+  var marks = marks_in(body, [at])
+  mostly_has_decimals = marks.size * 2 > body.size
+  if marks.is_empty() { marks = marks_in(body, prices) }
+
   Reader {
     at,
     column,
     is_comma_separated: separator == ",",
     known_mark: if marks.all(mark => mark == stated_mark) { stated_mark } else { none },
     has_mixed_marks: marks.has(:point) and marks.has(:comma),
-    mostly_has_decimals: cost_marks.size * 2 > body.size,
+    mostly_has_decimals,
   }
 }
 
