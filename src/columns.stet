@@ -36,6 +36,7 @@ pub data Column {
   has_amount: Bool,  // A cell has an amount of money in it, even if that can't be imported.
   samples: List<Text>,
   typical_price: Amount?,  // The median of the prices that have decimals.
+  typical_whole: Amount?,  // The median of the whole numbers.
 }
 
 // Up to 60 points are for the heading, and up to 40 for the contents.
@@ -60,6 +61,7 @@ pub fn describe(title: Str, cells: [Text]) -> Column {
   filled = cells.filter(cell => not cell.is_empty())
   distinct = Set.of(filled).keys()
   prices = filled.filter_map(cell => decimal_price(cell)).sorted()
+  wholes = filled.filter_map(cell => whole_number(cell)).sorted()
   looks = filled.map(cell => look_of(cell))
   Column {
     title,
@@ -74,6 +76,7 @@ pub fn describe(title: Str, cells: [Text]) -> Column {
     has_digits: filled.any(cell => has_digit(cell)),
     samples: distinct.first_items(sample_count),
     typical_price: prices.get(prices.size / 2),
+    typical_whole: wholes.get(wholes.size / 2),
   }
 }
 
@@ -99,8 +102,18 @@ fn unique_key(all: [Column], at: Size) -> Text {
   if not key.is_empty() and all.count(column => column.key == key) == 1 { return key }
 
   place = "{key}[Column {at + 1} of {all.size}]"
-  price = all[at].typical_price else return place
-  cheaper = all.count(column => column.typical_price is some(other) and other < price)
+  if all[at].typical_price is some(price) {
+    cheaper = all.count(column => column.typical_price is some(other) and other < price)
+    return "{place}[{cheaper} cheaper]"
+  }
+
+  // Whole numbers may be the prices, if none of the columns that are headed alike has decimals.
+  whole = all[at].typical_whole else return place
+  if all.any(column => column.key == key and column.typical_price is not none) { return place }
+  cheaper = all.count(column => {
+    column.key == key and column.typical_whole is some(other) and other < whole
+  })
+
   "{place}[{cheaper} cheaper]"
 }
 
@@ -200,4 +213,8 @@ fn decimal_price(cell: Str) -> Amount? {
     :decimal(amount, _) | :either(_, amount, _) => amount
     :whole(_) => none
   }
+}
+
+fn whole_number(cell: Str) -> Amount? {
+  if (try money.read_price(cell)).reading is :whole(amount) { amount } else { none }
 }
