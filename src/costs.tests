@@ -49,3 +49,7 @@ test "the heading's unit of money counts" {
   expect read_all(["a;£4.50", "b;€4.50"], title: "Cost GBP") == ["4.50", "two_currencies"]
   expect read_all(["a;$4.50"], title: "Cost USD") == ["4.50"]
 }
+
+test "a cost that's headed as pence is held, though a word follows" {
+  expect read_all(["a;450"], title: "Cost (p) each") == ["in_pence"]
+}
