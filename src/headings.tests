@@ -163,3 +163,13 @@ test "a measure, a date or a description isn't an amount" {
   )
   expect not is_offered_as_cost(each("Product", "Info"), cell)
 }
+
+test "a unit for pence or cents counts wherever it is in a heading" {
+  unit = each("(p)", "[P]", "( p )", "in p", "pence", "in ct", "cents", "GBX", "¢")
+  heading = each("Cost _", "Cost _ each", "_ Cost", "Trade price _ ex VAT").replace("_", unit)
+  expect (heading, read(heading).is_in_pence) == (heading, true)
+}
+
+test "a letter that's short for something else isn't a unit" {
+  expect not read(each("Price p/case", "Price p. unit", "Price/ct", "Cost inc P&P")).is_in_pence
+}
