@@ -122,8 +122,17 @@ pub fn read(text: Str) -> Heading {
       or words.any(word => word is "%" | "less")
       or words.first() == "per",
     currency: words.filter_map(word => Currency.named(word)).first(),
-    is_in_pence: words.any(word => word is "pence" | "cent" | "cents") or words.last() == "p",
+    is_in_pence: says_pence(text, words),
   }
+}
+
+// "p" is also short for "per", and "ct" for a carton.
+fn says_pence(text: Str, words: [Text]) -> Bool {
+  compact = text.lower_ascii().replace(" ", "")
+  words.any(word => word is "pence" | "cent" | "cents" | "gbx")
+    or words.last() == "p"
+    or ["(p)", "[p]", "¢"].any(unit => compact.contains(unit))
+    or [" in p ", " in ct "].any(unit => " {words.join(" ")} ".contains(unit))
 }
 
 // Whether a heading, taken as a whole, plainly names something that isn't a cost.
