@@ -42,3 +42,7 @@ test "a held sheet's items wait, and its other rows keep their reasons" {
   expect hold_all(sheet.read("Code;Cost\nA;1.00"))
     == [:set_aside(:layout(:heading)), :set_aside(:waiting_for_columns)]
 }
+
+test "a subtotal isn't an item" {
+  expect fates_of("Code;Cost\nA;1.00\nSub-total;1.00")[2] == :set_aside(:total)
+}
