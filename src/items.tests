@@ -46,3 +46,14 @@ test "a held sheet's items wait, and its other rows keep their reasons" {
 test "a subtotal isn't an item" {
   expect fates_of("Code;Cost\nA;1.00\nSub-total;1.00")[2] == :set_aside(:total)
 }
+
+test "a total is set aside, however it's spelled and whatever it's said to be of" {
+  word = each("Total", "TOTALS", "Sub-total", "Sub Total", "Grand total", "Summe", "Totaal")
+  code = each("_", "_:", "*** _ ***", "_ cost", "Order _", "_ ex VAT (£)").replace("_", word)
+  expect (code, fates_of("Code;Cost\nA;1.00\n{code};1.00")[2]) == (code, :set_aside(:total))
+}
+
+test "a code may have the word in it" {
+  code = each("TOTAL-5W30", "TOTAL 2", "TOTAL-YOG", "COST")
+  expect fates_of("Code;Cost\n{code};1.00")[1] is :imported(_)
+}
