@@ -1,4 +1,5 @@
 // Gives every row of a sheet its fate: it's an item, or it's set aside for a reason.
+import unicode
 import ./columns { Column }
 import ./costs { Problem, Reader }
 import ./headings
@@ -6,6 +7,9 @@ import ./layout { Stray }
 import ./mapping { Mapping }
 import ./money { Amount, Currency, Mark }
 import ./sheet { Sheet }
+
+const total_words = "total totals subtotal subtotals summe gesamt gesamtsumme totaal totale"
+const total_companions = "sub grand order page cost price value net gross ex inc vat ht ttc"
 
 pub data Item {
   code: Text,
@@ -156,9 +160,14 @@ fn cell_at(cells: [Text], column: Size?) -> Str {
   if cell.strip_prefix("=\"") is some(rest) { rest.strip_suffix("\"") else cell } else { cell }
 }
 
+// Any other word or number makes it a code, as in "TOTAL-5W30".
 fn is_total(code: Str) -> Bool {
-  code.lower_ascii().trim_suffix(":") is "total" | "totals" | "subtotal" | "sub total"
-    | "grand total"
+  lower = code.lower_ascii()
+  words = unicode
+    .split_where(lower, char => not unicode.is_letter(char) and not char.is_digit())
+    .filter(word => not word.is_empty())
+  words.any(word => total_words.words().has(word))
+    and words.all(word => total_words.words().has(word) or total_companions.words().has(word))
 }
 
 // Such as 5.01235E+12.
