@@ -37,6 +37,13 @@ for name in prices.csv set-aside.csv questions.txt; do
   rm "outer/$name"
 done
 
+# A supplier's file that's a link into OUT isn't replaced through it.
+mkdir linked kept
+cp in/acme.csv kept/prices.csv
+ln -s ../kept/prices.csv linked/acme.csv
+expect_exit 2 "$PROGRAM" import linked kept
+cmp in/acme.csv linked/acme.csv
+
 # A named pipe is reported, and not waited for.
 mkfifo in/pipe
 expect_exit 1 "$PROGRAM" import in list
