@@ -37,12 +37,26 @@ for name in prices.csv set-aside.csv questions.txt; do
   rm "outer/$name"
 done
 
-# A supplier's file that's a link into OUT isn't replaced through it.
+# A supplier's file that's a link into OUT isn't replaced, however the link gets there.
 mkdir linked kept
-cp in/acme.csv kept/prices.csv
-ln -s ../kept/prices.csv linked/acme.csv
-expect_exit 2 "$PROGRAM" import linked kept
-cmp in/acme.csv linked/acme.csv
+for name in prices.csv set-aside.csv questions.txt; do
+  cp in/acme.csv "kept/$name"
+  ln -s "kept/$name" relay
+  for target in "../kept/$name" "$PWD/kept/$name" ../relay; do
+    ln -s "$target" linked/acme.csv
+    expect_exit 2 "$PROGRAM" import linked kept
+    cmp in/acme.csv linked/acme.csv
+    rm linked/acme.csv
+  done
+  rm "kept/$name" relay
+done
+
+# A link to anywhere else is just reported, on the first import and on later ones.
+ln -s ../in/acme.csv linked/acme.csv
+expect_exit 1 "$PROGRAM" import linked list
+expect_exit 1 "$PROGRAM" import linked list
+expect_exit 1 "$PROGRAM" import linked kept
+expect_text out 'acme.csv: not read'
 
 # A named pipe is reported, and not waited for.
 mkfifo in/pipe
