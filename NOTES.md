@@ -29,6 +29,8 @@ None.
 - An empty folder is refused, and so is an output folder that's inside the suppliers' one.
 - Each output file is replaced whole. After a crash they may be from different runs, so import again.
   One that's a symbolic link is refused, since it could lead to a supplier's file.
+- A supplier's file that's a link out of the folder isn't read. While there is one, the import is refused
+  if it would replace a file in OUT that isn't from an earlier import.
 - The CSV files have a byte-order mark, and a `'` before any cell that a spreadsheet would run.
 
 ### Rows

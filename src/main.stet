@@ -124,6 +124,9 @@ fn import_folder(named_folder: cli.File, out: Path) -> u8 {
   names = io.list_names(folder).filter(name => not name.starts_with("."))
   if names.is_empty() { refuse("there are no files in that folder") }
   if io.is_within(out, folder) { refuse("OUT has to be outside the suppliers' folder") }
+  if has_link_out(folder, names) and not holds_only_results(out) {
+    refuse("a link in the suppliers' folder may lead to a file in OUT that would be replaced")
+  }
 
   Taken { intakes, unread } = take_in_all(folder, names, load_memory())
   entries = repeats.set_aside_repeats(intakes.flat_map(each => each.entries))
@@ -135,6 +138,25 @@ fn import_folder(named_folder: cli.File, out: Path) -> u8 {
 
   Console.print("{printable(report.summary(intakes, entries, unread))}\n\n{question_page}")
   if asked.is_empty() { all_done } else { has_questions }
+}
+
+// The program's limits don't let it follow such a link, even to see where it leads.
+fn has_link_out(folder: Path, names: [Text]) -> Bool {
+  names.any(name => {
+    _ = io.stat(path_in(folder, name)) catch e { return e.reason is :denied }
+    false
+  })
+}
+
+// Whether each file that an import would replace is missing, or is from an earlier import.
+fn holds_only_results(out: Path) -> Bool {
+  ["prices.csv", "set-aside.csv", "questions.txt"].all(name => {
+    contents = read_regular_file(path_in(out, name)) catch io.Error { reason: :missing, .. } {
+      return true
+    }
+
+    report.is_own_table(contents) or questions.is_own_page(contents)
+  })
 }
 
 fn take_in_all(folder: Path, names: [Text], memory: Memory) -> Taken {

@@ -10,6 +10,8 @@ import ./report { Remedy, Unread }
 // `details` are the lines below the question.
 pub data Question { file: Text, text: Text, details: List<Text> = [] }
 
+const no_questions = "There are no questions."
+
 // `folder` is as the buyer typed it, so that the commands can be pasted.
 pub fn gather(
   folder: Str,
@@ -140,7 +142,7 @@ fn about_rows(file: Str, examples: Map<Reason, Entry>, command: Str) -> List<Que
 fn quote(entry: Entry) -> Text { "Line {entry.start + 1}: {entry.text}" }
 
 pub fn to_lines(all: [Question]) -> List<Text> {
-  if all.is_empty() { return ["There are no questions."] }
+  if all.is_empty() { return [no_questions] }
 
   var lines = List<Text>()
   for index, question in all {
@@ -151,3 +153,6 @@ pub fn to_lines(all: [Question]) -> List<Text> {
 
   lines
 }
+
+// Whether this starts as a page from `to_lines` does.
+pub fn is_own_page(file: [u8]) -> Bool { file.starts_with(no_questions) or file.starts_with("1. ") }

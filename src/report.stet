@@ -48,6 +48,11 @@ pub fn files(entries: [Entry], unread: [Unread]) -> Files {
   }
 }
 
+// Whether this starts as one of the two tables does.
+pub fn is_own_table(file: [u8]) -> Bool {
+  file.starts_with(to_csv(price_headings, [])) or file.starts_with(to_csv(set_aside_headings, []))
+}
+
 spec fn lists_items(rows: [List<Text>], entries: [Entry]) -> Bool {
   imported = entries.filter(entry => entry.fate is :imported(_))
   rows.size == imported.size and every at in 0..rows.size { shows_item(rows[at], imported[at]) }
