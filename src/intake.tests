@@ -356,3 +356,13 @@ test "a dash after a cost shows its own decimal mark" {
   expect imported_costs("Code;Cost\nA1;1.250,-\n", :point).is_empty()
   expect imported_costs("Code;Cost\nA1;1.250,-\n", :comma) == ["1250.00"]
 }
+
+test "two account numbers are two suppliers, and two months are one" {
+  supplier_of = [
+    "Account 20123456.csv",
+    "Account 20654321.csv",
+    "Acme Jan2027.csv",
+    "Acme Feb2027.csv",
+  ].map(name => take_in(name, "Code,Cost\nA1,4.50\n").supplier)
+  expect supplier_of == ["account 20123456", "account 20654321", "acme", "acme"]
+}
