@@ -366,3 +366,37 @@ test "two account numbers are two suppliers, and two months are one" {
   ].map(name => take_in(name, "Code,Cost\nA1,4.50\n").supplier)
   expect supplier_of == ["account 20123456", "account 20654321", "acme", "acme"]
 }
+
+type Day = Int where 1 <= it <= 28
+type Month = Int where 1 <= it <= 12
+
+const month_names = [
+  "Jan", "Feb", "March", "Apr", "May", "June", "Jul", "Aug", "Sept", "Oct", "Nov", "Dec",
+]
+
+test "a date that can't be part of a name is dropped, at either end" (day: Day, month: Month) {
+  (dd, mm, name) = (day.zero_pad(2), month.zero_pad(2), month_names[month - 1])
+  dates = [
+    "2027-{mm}",
+    "2027-{mm}-{dd}",
+    "2027{mm}{dd}",
+    "{dd}.{mm}.2027",
+    "{name} 2027",
+    "{name}2027",
+  ]
+  for date in dates {
+    for file in ["Depot 1 {date}.csv", "{date} Depot 1.csv"] {
+      expect (file, suppliers.name_from(file)) == (file, "depot 1")
+    }
+  }
+
+  expect suppliers.name_from("Depot 1 ({name} 2027).csv") == "depot 1"
+}
+
+type SixDigits = Int where 0 <= it <= 999_999
+
+test "a number that isn't a date tells suppliers apart" (rest: SixDigits) {
+  number = "20{rest.zero_pad(6)}"
+  is_date = 1 <= rest / 100 % 100 <= 12 and 1 <= rest % 100 <= 31
+  expect suppliers.name_from("Account {number}.csv").contains(number) == not is_date
+}
