@@ -23,6 +23,8 @@ None.
 - In a name with no supplier in it, a date may be written as in `6 Jan 2027`, `6-1-27`, `060127` or
   `Jan2027`, and a number of one or two digits is a version or a copy, as in `Price list 2`. Any other
   number is taken for a supplier, and so is one that starts the name and isn't a date, as in `7-11`.
+- A date is dropped from either end of a supplier's name if it's written as in `2027-01`, `2027-01-06`,
+  `20270106`, `06.01.2027`, `Jan 2027` or `Jan2027`, and from the end as in `(Jan 2027)` too.
 - A file that can't be read is reported as that, whatever its name.
 - A file may be in UTF-8, Windows-1252, or UTF-16 with a byte-order mark. Its separator may be a
   comma, a semicolon, a tab, `|`, `~` or `:`. Columns that are lined up with spaces aren't read.

@@ -114,13 +114,16 @@ fn is_run_together_date(word: Str) -> Bool {
   }
 }
 
-// Counts the words of a date that starts with its year.
+// Counts the words of a date, if none of them could be part of a name such as "Depot 6".
 fn leading_date_size(words: [Text]) -> Size {
   match words {
     [year, month, day, ..]
       if headings.is_year(year) and is_two_digits(month) and is_two_digits(day) => 3
     [year, month, ..] if headings.is_year(year) and is_two_digits(month) => 2
-    [date, ..] if is_compact_date(date) => 1
+    [day, month, year, ..]
+      if is_two_digits(day) and is_two_digits(month) and headings.is_year(year) => 3
+    [month, year, ..] if headings.is_month(month) and headings.is_year(year) => 2
+    [date, ..] if is_compact_date(date) or is_month_and_year(date) => 1
     else => 0
   }
 }
@@ -128,23 +131,18 @@ fn leading_date_size(words: [Text]) -> Size {
 fn trailing_noise_size(words: [Text]) -> Size {
   if leading_date_size(words.last_items(3)) == 3 { return 3 }
   if leading_date_size(words.last_items(2)) == 2 { return 2 }
-  if words.last_items(3) is [day, month, year]
-      and is_two_digits(day)
-      and is_two_digits(month)
-      and headings.is_year(year) {
-    return 3
-  }
-
   if words.last() is some(word) and is_noise(word) { 1 } else { 0 }
 }
 
 fn is_noise(word: Str) -> Bool {
+  bare = word.trim_prefix("(").trim_suffix(")")
   is_version = word.strip_prefix("v")?.to_u64() is not none
   is_download_copy = word.strip_prefix("(")?.strip_suffix(")")?.to_u64() is not none
   word is "price" | "prices" | "list" | "pricelist" | "copy" | "final"
-    or headings.is_year(word)
-    or headings.is_month(word)
-    or is_compact_date(word)
+    or headings.is_year(bare)
+    or headings.is_month(bare)
+    or is_month_and_year(bare)
+    or is_compact_date(bare)
     or is_version
     or is_download_copy
 }
@@ -160,7 +158,17 @@ fn is_ordinal_ending(word: Str) -> Bool { word is "st" | "nd" | "rd" | "th" }
 fn is_two_digits(word: Str) -> Bool { word.size == 2 and word.to_u64() is not none }
 
 fn is_compact_date(word: Str) -> Bool {
-  word.size == 8 and word.to_u64() is not none and headings.is_year(word.first_bytes(4))
+  word.size == 8
+    and word.to_u64() is not none
+    and headings.is_year(word[..4])
+    and is_month_number(word[4..6])
+    and is_day(word[6..])
+}
+
+// Such as "jan2027".
+fn is_month_and_year(word: Str) -> Bool {
+  year = word.last_bytes(4)
+  headings.is_year(year) and headings.is_month(word.trim_suffix(year))
 }
 
 test "dates, versions and words for a price list don't change the supplier" {
