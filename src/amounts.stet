@@ -11,8 +11,8 @@ type Sort = numeric | letter | space | other
 const other_currencies = "sek nok dkk kr pln zł czk kč huf jpy cny aud cad nzd zar inr ¥ ₹"
 
 const measures = """
-  x × % g gm gr kg kgs kilo mg ml cl l lt ltr ltrs litre litres liter pt gal oz fl lb lbs
-  m cm mm inch ft
+  x × % g gm gr gram kg kilo mg ml cl l lt ltr litre liter pt pint gal oz fl lb
+  m cm mm metre inch ft
   """
 
 // Whether the cell has a number with a currency beside it, or with decimals and no measure. After
@@ -26,7 +26,7 @@ pub fn is_in(cell: Str) -> Bool {
     if money.read_price(piece.trim_suffix(".").trim_suffix(",")) is some(price) {
       before = pieces.get(at - 1) else ""
       after = pieces.get(at + 1) else ""
-      is_measure = before is "x" | "×" or measures.words().has(after)
+      is_measure = before is "x" | "×" or measures.words().has(after.trim_suffix("s"))
       if is_currency(before) or is_currency(after) { return true }
       if price.reading is not :whole(_) and not is_measure { return true }
     } else if piece.chars.any(char => unicode.is_letter(char)) and not is_currency(piece) {

@@ -156,6 +156,7 @@ test "a measure, a date or a description isn't an amount" {
     "6 x 0,75",
     "1.5 kg",
     "2.5 litres",
+    "2.5 Kilos",
     "4.5%",
     "06.01.2027",
     "Chocolate bar PMP £1.00",

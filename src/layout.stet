@@ -207,7 +207,7 @@ fn renames_a_price(cells: [Text], names: [Text]) -> Bool {
     if cell.is_empty() { continue }
     if not headings.read(names[at]).meaning.is_a_price() {
       others.push(cell)
-    } else if headings.read(cell).meaning.is_a_price() and cell != names[at] {
+    } else if heads_a_price(cell) and cell != names[at] {
       is_renamed = true
     }
   }
@@ -215,6 +215,13 @@ fn renames_a_price(cells: [Text], names: [Text]) -> Bool {
   is_renamed
     and not others.any(cell => looks_like_code(cell))
     and (others.size <= 1 or others.any(cell => plain_meaning(cell).names_an_item()))
+}
+
+// "Selling price" and "Price to consumer" do, but "Prices to follow" is a remark.
+fn heads_a_price(cell: Str) -> Bool {
+  is_remark =
+    cell.lower_ascii().words().any(word => word is "to" | "from" | "on" | "for" | "are" | "may")
+  headings.mentions_retail(cell) or (headings.read(cell).meaning.is_a_price() and not is_remark)
 }
 
 fn looks_like_code(cell: Str) -> Bool {

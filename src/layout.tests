@@ -84,7 +84,14 @@ test "any other price heading over a price column starts a second table" {
 }
 
 test "words about a price don't end the table, in an item or under its headings" {
-  item = each("A2;;Call for price", "COD;Cod fillet;Market price", "DAIRY;;", "Frozen;;POA")
+  item = each(
+    "A2;;Call for price",
+    "COD;Cod fillet;Market price",
+    "DAIRY;;",
+    "Frozen;;POA",
+    "Summer;;Prices to follow",
+    ";;New prices from March",
+  )
   lines = ["Code;Name;Price", ";;ex VAT", "A1;Tea;4.00", item, "A3;Rice;2.00"]
   expect roles_of(lines[..] + lines)?.last_items(3) is ["body", "body" | "note", "body"]
 }
