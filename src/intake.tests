@@ -265,6 +265,7 @@ table Tail    | headings: Str           | written: Str    | last: Str {
   tax_notes   | "RRP,Cost,VAT,Comments" | "9.00,COST,20"  | "New"
   barcode     | "RRP,Cost,Barcode"      | "9.00,COST"     | "5012345678900"
   retail_last | "Pack,Cost,RRP"         | "6 x 400g,COST" | "9.00"
+  count_first | "Pack,Cost,RRP"         | "6,COST"        | "9.00"
 }
 
 test "in a file that leaves off blank cells, no item gets another cell's cost" (
