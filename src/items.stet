@@ -105,14 +105,14 @@ pub fn read_all(sheet: Sheet, all: [Column], mapping: Mapping, stated_mark: Mark
 }
 
 // A stray separator gives a short row the right width. Its last figure is then under a heading such
-// as "Notes", or its cost is the 1 of an unquoted 1,234.50.
+// as "Notes", or its cost is a whole number before a price: a pack size, or the 1 of 1,234.50.
 fn may_have_slipped(cells: [Text], sheet: Sheet, cost: Size) -> Bool {
   next = cells.get(cost + 1) else return false
   last = cells.size - 1
-  is_split = sheet.dialect.separator == ","
-    and next.has('.')
-    and money.read_price("{cells[cost]},{next}") is not none
-  is_split or (columns.is_figure(cells[last]) and headings.is_for_text(sheet.layout.headings[last]))
+  precedes_price = money.read_price(cells[cost])?.reading is some(:whole(_))
+    and money.read_price(next)?.reading is some(:decimal(_, _) | :either(_, _, _))
+  precedes_price
+    or (columns.is_figure(cells[last]) and headings.is_for_text(sheet.layout.headings[last]))
 }
 
 // The fates of a sheet whose columns are in doubt.
