@@ -171,6 +171,8 @@ pub fn is_figure(cell: Str) -> Bool {
 }
 
 fn look_of(cell: Str) -> Look {
+  claim if is_price(cell) { result is :money }
+
   // A star marks a footnote.
   bare = cell.trim_suffix("*")
   if not bare.is_empty() and bare.bytes.all(byte => byte.is_digit()) {

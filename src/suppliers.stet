@@ -116,6 +116,9 @@ fn is_run_together_date(word: Str) -> Bool {
 
 // Counts the words of a date, if none of them could be part of a name such as "Depot 6".
 fn leading_date_size(words: [Text]) -> Size {
+  claim result <= words.size
+    and every word in words[..result] { is_noise(word) or is_two_digits(word) }
+
   match words {
     [year, month, day, ..]
       if headings.is_year(year) and is_two_digits(month) and is_two_digits(day) => 3
@@ -129,22 +132,30 @@ fn leading_date_size(words: [Text]) -> Size {
 }
 
 fn trailing_noise_size(words: [Text]) -> Size {
+  claim result <= words.size
+  claim every word in words[words.size - result..] { is_noise(word) or is_two_digits(word) }
+
   if leading_date_size(words.last_items(3)) == 3 { return 3 }
   if leading_date_size(words.last_items(2)) == 2 { return 2 }
   if words.last() is some(word) and is_noise(word) { 1 } else { 0 }
 }
 
 fn is_noise(word: Str) -> Bool {
-  bare = word.trim_prefix("(").trim_suffix(")")
+  is_bracketed_date = is_date_word(word.trim_prefix("(").trim_suffix(")"))
   is_version = word.strip_prefix("v")?.to_u64() is not none
   is_download_copy = word.strip_prefix("(")?.strip_suffix(")")?.to_u64() is not none
   word is "price" | "prices" | "list" | "pricelist" | "copy" | "final"
-    or headings.is_year(bare)
-    or headings.is_month(bare)
-    or is_month_and_year(bare)
-    or is_compact_date(bare)
+    or is_date_word(word)
+    or is_bracketed_date
     or is_version
     or is_download_copy
+}
+
+fn is_date_word(word: Str) -> Bool {
+  headings.is_year(word)
+    or headings.is_month(word)
+    or is_month_and_year(word)
+    or is_compact_date(word)
 }
 
 fn is_small_number(word: Str) -> Bool { word.size <= 2 and word.to_u64() is not none }
