@@ -1,7 +1,23 @@
 # Notes
 
 ## Open questions about the spec
-None.
+Each of these was tried, and gives no warning today.
+1. Should whole numbers under an unknown heading be a rival to a price with decimals? With `Price` 6.50
+   beside `Yours` 4, she's asked at most about the pack size, and `Price` is imported. Asking would
+   add a question for most columns of counts.
+2. Should a note such as `All prices in pence` hold the file? Only a heading does, so 450 is imported
+   as 450.00. A note that merely mentions pence could then hold a sound file.
+3. Should a note about retail prices be asked about even if there's an `RRP` column? That column
+   explains it today, even if it's empty, or the note is `Retail` written just over `Price`.
+4. Should she be asked again when a note about retail prices changes? An answer given for `Retail
+   orders welcome` also covers a later `Retail price list`. Asking would mean saving the note's words.
+5. Is `Acme 6 Jan 2027` from `acme`? It's taken for `acme 6`, since `Depot 6` could be a name, and so
+   her answers don't last. So it is with `6-1-27`, `01-2027` and `202701`. The other way, `Fisher Price`
+   is `fisher`, and `J.Smith` and `J.Jones`, with no extension, are both `j`.
+6. Should the check for a lost comma be stricter? It lets through 45 among costs of 0,42, and 450 in a
+   file where at most half of the costs have decimals. A stricter one would hold more real whole costs.
+7. Should a row's own words, as `RRP` in a `Type` column, or a second table whose headings are all in
+   unknown words, be noticed? Those rows are imported as items, as is a charge such as `Carriage,,7.50`.
 
 ## Rules that must always hold
 1. If two columns could both be my cost, I'm asked, whatever other words are in their headings, and
@@ -31,8 +47,8 @@ None.
 - An empty folder is refused, and so is an output folder that's inside the suppliers' one.
 - Each output file is replaced whole. After a crash they may be from different runs, so import again.
   One that's a symbolic link is refused, since it could lead to a supplier's file.
-- A supplier's file that's a link out of the folder isn't read. While there is one, the import is refused
-  if it would replace a file in OUT that isn't from an earlier import.
+- A supplier's file that's a link out of the folder isn't read. While there is one, the import is
+  refused if it would replace a file in OUT that isn't from an earlier import.
 - The CSV files have a byte-order mark, and a `'` before any cell that a spreadsheet would run.
 
 ### Rows

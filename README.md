@@ -33,8 +33,9 @@ Paste the right one, and import again. You can also correct what it didn't ask a
 
 The fields are `--code`, `--description`, `--pack`, `--cost`, `--currency` and `--barcode`.
 Corrections are remembered for the supplier, which is the file's name without its date, so
-`Delmas 2027-02.csv` is `delmas` too. They're in `~/.local/share/pricelist/corrections.json`, or
-under `$XDG_DATA_HOME` if that's set.
+`Delmas 2027-02.csv` is `delmas` too. A number that could be part of the name stays, so rename
+`Delmas 6 Feb 2027.csv`, which is `delmas 6`. Corrections are in
+`~/.local/share/pricelist/corrections.json`, or under `$XDG_DATA_HOME` if that's set.
 
 A name that has only dates, versions, copy numbers and words for a price list, such as
 `Price list (1).csv`, doesn't say who sent the file. It's set aside, and can't be corrected, until you
@@ -60,14 +61,14 @@ It exits with 0 if there are no questions, 1 if there are some, and 2 if it coul
 
 ## What's proved
 The proofs start from a file's cells, once they're split and their spaces are tidied, and end at the
-cells that are given to the CSV writer. They cover runs that don't crash.
+cells that are given to the CSV writer. They cover runs that don't crash. They take the table as it was
+found, so telling items from notes, headings and second tables is only tested.
 
 - **The cost column.** It's never settled while even one row of the table has a price, with decimals
   or a currency, in another column, unless that column's whole heading names something else or you've
-  chosen between those two before. The same goes for a cell that looks like `4.20/kg`, and for a whole
-  number under a heading such as `Less 30%`. Unless you chose it, the cost's heading reads as a cost or
-  a plain price, and has no word for retail. Which cells read as prices, what headings mean, other
-  whole numbers and notes about retail are only tested.
+  chosen between those two before. Unless you chose it, the cost's heading reads as a cost or a plain
+  price, and has no word for retail. Which cells read as prices, what headings mean, rivals such as
+  `4.20/kg`, `4.20*` and whole numbers, and notes about retail are only tested.
 - **Doubts.** Nothing is imported from a file whose columns are in doubt. Such a file raises a question,
   as does one that wasn't read, and the import then doesn't exit with 0. The questions' words and
   commands, and the questions about rows, are only tested.
@@ -75,10 +76,10 @@ cells that are given to the CSV writer. They cover runs that don't crash.
   that were settled. Its currency is only tested.
 - **Its cost.** That's above zero, and is exactly what the cell's digits say, rounded half up to four
   places. So `4.50` and `4,50` are never 450, whatever mark is remembered. A cell with two readings,
-  such as `1,250`, is read only by the mark that you gave. In a comma-separated file, neither half of an
-  unquoted `0,45` is taken, unless you said that the supplier uses points. Other splits, a comma that
-  was lost, ignoring a mark that the file contradicts, and refusing signs, units and pence are only
-  tested.
+  such as `1,250`, is read only by the mark that you gave. In a comma-separated file, neither half of
+  an unquoted `0,45` is taken, unless you said that the supplier uses points. Other splits, cells that
+  a stray separator moved, a comma that was lost, ignoring a mark that the file contradicts, and
+  refusing signs, units and pence are only tested.
 - **Repeats.** No supplier, code and pack size is in the list twice. Of the rows that would otherwise
   come through, the first does if they agree on the cost and currency, and none does if they don't.
 - **The tables.** Each file in the folder that isn't hidden is read or reported. Each line that isn't
@@ -95,7 +96,8 @@ cells that are given to the CSV writer. They cover runs that don't crash.
   any other. Splitting a name into words, which words those are, and refusing other forms such as
   `6-1-27` are only tested.
 - **Your suppliers' files.** An import saves nothing but its three files, and those only after OUT was
-  found to be outside the suppliers' folder. Refusing a link in OUT is only tested.
+  found to be outside the suppliers' folder. Refusing a link in OUT, or one that may lead there, is only
+  tested.
 
 ## What's only tested
 The rest: decoding, choosing the dialect, finding the table, the scores, the assignment (against
