@@ -373,3 +373,36 @@ test "each supplier's costs follow its own corrections alone" (steps: Steps) wit
     }
   })
 }
+
+const usual_columns = `  code = "Code", description = "Description", cost = "Price"`
+
+test "costs that a note says are in pence aren't imported as pounds" with scenarios {
+  with_tool(() => {
+    write_file(
+      "in/acme.csv",
+      "All prices in pence\nCode,Description,Price\nA1,Beans,450\nA2,Peas,95.5\n",
+    )
+    write_file("in/bolt.csv", "Code,Description,Price\n,,(p)\nB1,Tea,450\nB2,Rice,210\n")
+    write_file(
+      "in/cole.csv",
+      "Code,Description,Price\nC1,Milk,4.50\nC2,Cream,2.10\nDeposit 20 pence per bottle\n",
+    )
+    result = run_command("import in out")
+    expect result.exit_code == 1
+    expect result.stdout.lines() == [
+      "acme.csv: 0 imported, 3 set aside",
+      usual_columns,
+      "bolt.csv: 0 imported, 3 set aside",
+      usual_columns,
+      "cole.csv: 2 imported, 1 set aside",
+      usual_columns,
+      "",
+      "1. acme.csv: No row came through. Can you see why in set-aside.csv?",
+      "",
+      "2. bolt.csv: No row came through. Can you see why in set-aside.csv?",
+    ]
+
+    reason = "a note says that prices are in pence or cents, which aren't converted"
+    expect rows_in("set-aside.csv")[2] == "acme.csv,3,{reason},A1,Beans,450"
+  })
+}
