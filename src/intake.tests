@@ -401,3 +401,54 @@ test "a number that isn't a date tells suppliers apart" (rest: SixDigits) {
   is_date = 1 <= rest / 100 % 100 <= 12 and 1 <= rest % 100 <= 31
   expect suppliers.name_from("Account {number}.csv").contains(number) == not is_date
 }
+
+// The same table with the note before, between and after its lines. A `_` stands for a separator.
+fn files_with(note: Str, separator: Separator) -> List<Text> {
+  lines: List<Text> = ["Code_Name_Price_Weight", "A1_Beans_450_400g", "A2_Peas_95.5_300g"]
+  List.filled_by(lines.size + 1, at => {
+    (lines[..at] + [Text(note)] + lines[at..]).join("\n").replace("_", separator.text)
+  })
+}
+
+// What's remembered once she has chosen "Price" as the cost in each of these files.
+fn after_choosing_price(files: [Text]) -> Memory {
+  var memory = Memory.empty()
+  given = [answers.Answer { field: :cost, column: "Price" }]
+  for file in files {
+    memory.correct("acme", answers.to_choices(take_in("acme.csv", file), given), :point)
+  }
+
+  memory
+}
+
+test "no cost comes through under a note in pence, wherever it is and whatever she answered" {
+  set_time_limit(120s)
+  note = each(
+    "All prices in pence",
+    "PRICES ARE IN CENTS.___",
+    "Please note_prices (in pence)_ex VAT_thanks",
+    "\"Note: prices are in pence",
+    "\"All prices are in\npence\"",
+    "__(p)_",
+    "_each_(P)_g",
+    "__Pence",
+    "__(cents)_",
+  )
+  for file in files_with(note, each(Separator.comma, Separator.tab)) {
+    for memory in [Memory.empty(), after_choosing_price([file])] {
+      expect (file, imported_codes(take_in("acme.csv", file, memory))) == (file, [])
+    }
+  }
+}
+
+test "a note that only mentions pence, or gives another column's unit, changes nothing" {
+  note = each("Deposit 20 pence per bottle", "__20 pence_", "___(p)", "Made in Spence Street")
+  for file in files_with(note, :comma) {
+    expect (file, imported_codes(take_in("acme.csv", file))) == (file, ["A1", "A2"])
+  }
+}
+
+test "an item's own words aren't a note about pence" {
+  file = "Code,Name,Price\nA1,Counting in pence (game),4.50\n"
+  expect imported_codes(take_in("acme.csv", file)) == ["A1"]
+}
