@@ -5,8 +5,6 @@ Each of these was tried, and gives no warning today.
 1. Should whole numbers under an unknown heading be a rival to a price with decimals? With `Price` 6.50
    beside `Yours` 4, she's asked at most about the pack size, and `Price` is imported. Asking would
    add a question for most columns of counts.
-2. Should a note such as `All prices in pence` hold the file? Only a heading does, so 450 is imported
-   as 450.00. A note that merely mentions pence could then hold a sound file.
 3. Should a note about retail prices be asked about even if there's an `RRP` column? That column
    explains it today, even if it's empty, or the note is `Retail` written just over `Price`.
 4. Should she be asked again when a note about retail prices changes? An answer given for `Retail
@@ -31,6 +29,7 @@ Each of these was tried, and gives no warning today.
 6. My suppliers' files are never changed.
 7. Nothing is imported from, or remembered for, a file whose name is only dates, versions and words
    for a price list.
+8. No cost comes through from a file whose note says that its prices are in pence or cents.
 
 ## Other rules
 ### Files
@@ -54,6 +53,9 @@ Each of these was tried, and gives no warning today.
 ### Rows
 - Blank lines aren't rows. Notes and headings are, so they're in set-aside.csv, though the printed
   count leaves out headings and rows of empty cells.
+- A row is a note if it doesn't fit the table, or if it has no item code and either has no number or
+  says "prices" or "costs". So is a heading with one of those words, if it says "all" or has no numbers
+  under it, unless it plainly names something else, as `Retail prices` does.
 - A row with too many or too few cells is set aside, even if the difference is blank cells, unless
   most rows end in the same extra separators.
 - In a file that has short rows, a row of the right width is set aside too if it ends in a figure under
@@ -72,14 +74,15 @@ Each of these was tried, and gives no warning today.
 - A cost stays as the supplier quotes it. Nothing is converted between packs, units or currencies.
 - A cost may have one of £, €, $, GBP, EUR, USD or CHF beside it. Anything else, such as `45p`,
   `4.50/kg` or a minus sign, sets the row aside, as does a heading in pence or cents.
+- A note says that prices are in pence if it has the words "in pence" or "in cents", whatever they're
+  said of, or just `(p)`, pence or cents in the cost's column. No answer releases that file's costs.
 - A cost is rounded half up to four places, and has at most 14 digits before them.
 - A cost with no mark at all is set aside if it's at least 100, and 20 times the median, in a column
   that mostly has decimals. Writing it as `450.00` lets it through.
 - In a comma-separated file, a cost that would make a decimal with the cell beside it, as in `6,12`,
   comes through only if the supplier is known to use points.
 - If a file's name or notes speak of retail prices, and no column is plainly headed as a retail
-  price, the cost column is asked about. Any row with no number and no item code is a note, as is any
-  that doesn't fit the table.
+  price, the cost column is asked about.
 - A column holds amounts if even one of its cells is a number or a price, whatever is beside it, as in
   `4.20/kg`, `45p`, `4.20*` or `420 SEK`. So one `0.75` among the packs under `Size` raises the
   question. A measure such as `0.75L` isn't an amount, and nor is a number after two or more words.

@@ -10,6 +10,7 @@ pub table Problem | message: Str {
   unreadable      | "the cost isn't a plain price"
   zero            | "the cost is zero"
   in_pence        | "the cost is headed as pence or cents, which aren't converted"
+  noted_in_pence  | "a note says that prices are in pence or cents, which aren't converted"
   needs_mark      | "waiting for your answer on the decimal mark"
   mixed_marks     | "the cost can be read in two ways, and the file uses both decimal marks"
   split           | "the cost may be half of a number that was split at its decimal comma"
@@ -25,6 +26,7 @@ pub type Reader {
   column: Column,
   pub readonly is_comma_separated: Bool,
   pub readonly known_mark: Mark?,
+  pub readonly has_pence_note: Bool,
   has_mixed_marks: Bool,
   mostly_has_decimals: Bool,
 }
@@ -38,6 +40,7 @@ pub fn Reader.new(
   separator: Str,
   stated_mark: Mark?,
   prices: [Size] = [],
+  has_pence_note: Bool = false,
 ) -> Reader {
   claim result.at == at and result.is_comma_separated == (separator == ",")
   claim result.known_mark is none or result.known_mark == stated_mark
@@ -51,6 +54,7 @@ pub fn Reader.new(
     column,
     is_comma_separated: separator == ",",
     known_mark: if marks.all(mark => mark == stated_mark) { stated_mark } else { none },
+    has_pence_note,
     has_mixed_marks: marks.has(:point) and marks.has(:comma),
     mostly_has_decimals,
   }
@@ -71,6 +75,7 @@ pub fn Reader.read(self, cells: [Text]) -> Cost fails Problem {
   cell = cells[@at]
   if cell.is_empty() { fail Problem.blank }
   price = money.read_price(cell) else fail Problem.unreadable
+  if @has_pence_note { fail Problem.noted_in_pence }
   if @column.heading.is_in_pence { fail Problem.in_pence }
 
   amount = money.read_amount(cell, @known_mark) else fail @unknown_mark()

@@ -212,7 +212,7 @@ fn meaning_of(kinds: [Kind], is_plain: Bool) -> Meaning {
 }
 
 // "UnitPrice(£)" is unit, price and £, and "R.R.P." is rrp.
-fn words_of(text: Str) -> List<Text> {
+pub fn words_of(text: Str) -> List<Text> {
   var spaced = "", previous = ' '
   for char in text.chars {
     if char is '£' | '€' | '$' | '%' | '#' {

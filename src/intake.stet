@@ -124,12 +124,18 @@ fn interpret(file: Str, supplier: Str, read: Sheet, known: Corrections) -> Intak
   }
 
   all = columns.describe_all(read.layout.headings, read.body())
+  all_notes = read.notes()
   has_retail_note =
-    headings.speaks_of_retail(file) or read.notes().any(note => headings.speaks_of_retail(note))
+    headings.speaks_of_retail(file) or all_notes.any(note => headings.speaks_of_retail(note.text))
   verdict = mapping.decide(all, has_retail_note, known)
   (fates, cost_heading) = match verdict {
-    :settled(chosen) =>
-      (items.read_all(read, all, chosen, known.decimal_mark), all[chosen.cost].title)
+    :settled(chosen) => {
+      has_pence_note = all_notes.any(note => note.says_pence(chosen.cost))
+      (
+        items.read_all(read, all, chosen, known.decimal_mark, has_pence_note),
+        all[chosen.cost].title,
+      )
+    }
     :in_doubt(_) => (items.hold_all(read), "")
   }
 

@@ -410,10 +410,16 @@ fn files_with(note: Str, separator: Separator) -> List<Text> {
   })
 }
 
-// What's remembered once she has chosen "Price" as the cost in each of these files.
+// What's remembered once she has said which column is which in each of these files. She gives
+// their numbers, since a note may have been taken for the headings.
 fn after_choosing_price(files: [Text]) -> Memory {
   var memory = Memory.empty()
-  given = [answers.Answer { field: :cost, column: "Price" }]
+  given = [
+    answers.Answer { field: :code, column: "1" },
+    answers.Answer { field: :description, column: "2" },
+    answers.Answer { field: :cost, column: "3" },
+    answers.Answer { field: :pack, column: "none" },
+  ]
   for file in files {
     memory.correct("acme", answers.to_choices(take_in("acme.csv", file), given), :point)
   }
@@ -429,6 +435,7 @@ test "no cost comes through under a note in pence, wherever it is and whatever s
     "Please note_prices (in pence)_ex VAT_thanks",
     "\"Note: prices are in pence",
     "\"All prices are in\npence\"",
+    "All prices in pence_valid until January 31_2027_thanks",
     "__(p)_",
     "_each_(P)_g",
     "__Pence",
@@ -439,6 +446,18 @@ test "no cost comes through under a note in pence, wherever it is and whatever s
       expect (file, imported_codes(take_in("acme.csv", file, memory))) == (file, [])
     }
   }
+}
+
+test "a note in pence counts among the headings, but another column's own heading doesn't" {
+  (heading, cell, codes) = each<(Str, Str, List<Text>)>(
+    ("Prices in pence", "", []),
+    ("All prices in pence", "12", []),
+    ("Retail prices in pence", "", ["A1"]),
+    ("Deposit in pence", "20", ["A1"]),
+    ("List prices in pence", "600", ["A1"]),
+  )
+  file = "Code;Name;Price;{heading}\nA1;Beans;4.50;{cell}\n"
+  expect imported_codes(take_in("acme.csv", file, after_choosing_price([file]))) == codes
 }
 
 test "a note that only mentions pence, or gives another column's unit, changes nothing" {

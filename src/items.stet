@@ -67,7 +67,13 @@ spec fn is_copied(field: Text, cells: [Text], column: Size?) -> Bool {
   at < cells.size and (cells[at] == field or cells[at] == "=\"" + field + "\"")
 }
 
-pub fn read_all(sheet: Sheet, all: [Column], mapping: Mapping, stated_mark: Mark?) -> List<Fate> {
+pub fn read_all(
+  sheet: Sheet,
+  all: [Column],
+  mapping: Mapping,
+  stated_mark: Mark?,
+  has_pence_note: Bool,
+) -> List<Fate> {
   // **Every row has a fate,** and an item's cost is from its own row, with any decimal comma kept.
   claim result.size == sheet.rows.size
   claim every at in 0..result.size {
@@ -91,7 +97,15 @@ pub fn read_all(sheet: Sheet, all: [Column], mapping: Mapping, stated_mark: Mark
   separator = sheet.dialect.separator
   prices =
     List.filled_by(all.size, at => Size(at)).filter(at => all[at].heading.meaning.is_a_price())
-  reader = Reader.new(sheet.body(), mapping.cost, all[mapping.cost], separator, stated_mark, prices)
+  reader = Reader.new(
+    sheet.body(),
+    mapping.cost,
+    all[mapping.cost],
+    separator,
+    stated_mark,
+    prices,
+    has_pence_note,
+  )
   has_short_rows = sheet.has_short_rows(mapping.cost)
   List.filled_by(sheet.rows.size, at => {
     cells = sheet.rows[at].cells

@@ -1,6 +1,6 @@
 fn fates_of(file: Str, mapping: Mapping = Mapping { code: 0, cost: 1 }) -> List<Fate> {
   read = sheet.read(file)
-  read_all(read, columns.describe_all(read.layout.headings, read.body()), mapping, none)
+  read_all(read, columns.describe_all(read.layout.headings, read.body()), mapping, none, false)
 }
 
 test "an item takes each field from its column" {

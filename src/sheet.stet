@@ -1,7 +1,9 @@
 // Reads a file as a table. Python's Sniffer proposes a dialect, and the shapes of the rows decide.
+import ./headings
 import ./layout { Layout }
 import ./lines
 import ./money
+import ./notes { Note }
 import ./python_csv { Dialect, PythonCsv }
 import ./rows { Row }
 
@@ -61,24 +63,37 @@ pub fn Sheet.has_short_rows(self, cost: Size) -> Bool {
   false
 }
 
-// The lines that are neither the table's headings nor an item. A note may happen to split into as
-// many cells as an item, or into none, so it's known by having no price and no code. It's given as
-// it was written.
-pub fn Sheet.notes(self) -> List<Text> {
-  var notes = List<Text>()
+// The rows that are neither the table's headings nor an item. A note may happen to split into as
+// many cells as an item, or into none, so it's known by having no code, and either no price or
+// a remark about prices. Such a remark may stand among the headings too.
+pub fn Sheet.notes(self) -> List<Note> {
+  var found = List<Note>()
   for at, row in @rows {
     is_note = match @layout.roles[at] {
-      :body | :left_out(:other_table) => row.cells.all(cell => money.read_price(cell) is none)
+      :body | :left_out(:other_table) => (row.cells.all(cell => money.read_price(cell) is none)
+          or row.cells.any(cell => notes.is_about_prices(cell)))
         and not layout.is_item_under(row.cells, @layout.headings)
       :left_out(:heading) =>
         row.cells.any(cell => not cell.is_empty() and not @layout.headings.has(cell))
       :left_out(_) => true
     }
 
-    if is_note { notes.extend(@lines[row.start..row.end]) }
+    if is_note {
+      found.push(Note { text: @lines[row.start..row.end].join("\n"), cells: row.cells })
+    }
   }
 
-  notes
+  for at, title in @layout.headings {
+    if @is_remark(title, at) { found.push(Note { text: title, cells: [] }) }
+  }
+
+  found
+}
+
+// Whether a heading is about the whole table, and not just the column at `at`.
+fn Sheet.is_remark(self, title: Str, at: Size) -> Bool {
+  if not notes.is_about_prices(title) or headings.rules_out_cost(title) { return false }
+  headings.words_of(title).has("all") or @body().all(cells => money.read_price(cells[at]) is none)
 }
 
 // A guess only saves work, so a Sniffer that runs out of time has just made none.
