@@ -406,3 +406,34 @@ test "costs that a note says are in pence aren't imported as pounds" with scenar
     expect rows_in("set-aside.csv")[2] == "acme.csv,3,{reason},A1,Beans,450"
   })
 }
+
+test "prices that a note says include VAT are asked about" with scenarios {
+  with_tool(() => {
+    write_file("in/acme.csv", "All prices include VAT\nCode,Description,Price\nA1,Beans,4.50\n")
+    write_file("in/bolt.csv", "Code,Description,Price\n,,incl. VAT\nB1,Tea,5.40\n")
+    write_file("in/cole.csv", "Prices do not include VAT\nCode,Description,Price\nC1,Milk,4.50\n")
+    write_file("in/dale.csv", "RRPs include VAT\nCode,Description,Cost,RRP\nD1,Oats,4.50,6.99\n")
+    result = run_command("import in out")
+    question = "Which column is the cost? A note in it says that prices include VAT."
+    expect result.exit_code == 1
+    expect result.stdout.lines() == [
+      "acme.csv: 0 imported, 2 set aside",
+      "bolt.csv: 0 imported, 2 set aside",
+      "cole.csv: 1 imported, 1 set aside",
+      usual_columns,
+      "dale.csv: 1 imported, 1 set aside",
+      `  code = "Code", description = "Description", cost = "Cost"`,
+      "",
+      "1. acme.csv: {question}",
+      `   "Price": 4.50`,
+      "       pricelist correct in/acme.csv --cost Price",
+      "",
+      "2. bolt.csv: {question}",
+      `   "Price": 5.40`,
+      "       pricelist correct in/bolt.csv --cost Price",
+    ]
+
+    expect run_command("correct in/acme.csv --cost Price").exit_code == 0
+    expect run_command("import in out").exit_code == 1 and costs_from("acme") == ["4.50"]
+  })
+}
