@@ -471,3 +471,36 @@ test "an item's own words aren't a note about pence" {
   file = "Code,Name,Price\nA1,Counting in pence (game),4.50\n"
   expect imported_codes(take_in("acme.csv", file)) == ["A1"]
 }
+
+test "a note that prices include VAT holds the file until she answers, wherever it is" {
+  set_time_limit(120s)
+  phrase = each(
+    "inc VAT",
+    "Incl. V.A.T.",
+    "include vat",
+    "INCLUDES VAT20%",
+    "including VAT",
+    "inclusive of VAT",
+    "VAT included",
+    "(VAT-inclusive)",
+  )
+  note = each("All prices #", "__#_", "Note_prices #_until January 31_2027").replace("#", phrase)
+  for file in files_with(note, :semicolon) {
+    expect (file, imported_codes(take_in("acme.csv", file))) == (file, [])
+    expect imported_codes(take_in("acme.csv", file, after_choosing_price([file]))) == ["A1", "A2"]
+  }
+}
+
+test "any other mention of VAT changes nothing" {
+  note = each(
+    "Prices do not include VAT",
+    "VAT NOT included",
+    "Prices exclude VAT",
+    "Prices include delivery. VAT is extra",
+    "Zinc vat lids to follow",
+    "A3_Carriage inc VAT_POA_",
+  )
+  for file in files_with(note, :comma) {
+    expect (file, imported_codes(take_in("acme.csv", file))) == (file, ["A1", "A2"])
+  }
+}

@@ -59,3 +59,15 @@ test "a smaller table is asked about, though it comes first" {
   file = "Code;Cost\nA;4.00\nCode;Price\nA;6.00\nB;7.00"
   expect asked_about(file)[0].contains("second table")
 }
+
+test "any other question about the cost takes the place of the one about VAT" {
+  (rest, cause) = each(
+    ("Code;Cost\nA1;4.50", "A note in it says that prices include VAT."),
+    ("Code;Cost;Price\nA1;4.50;6.00", "More than one could be."),
+    ("Code;List price\nA1;4.50", "The heading doesn't make it clear."),
+    ("Code;RRP\nA1;4.50", "None looks like it."),
+    ("Retail list\nCode;Cost\nA1;4.50", "The file's name or a note in it speaks of retail prices."),
+  )
+  asked = asked_about("All prices include VAT\n{rest}").filter(line => not line.starts_with(" "))
+  expect asked == ["1. Bo's.csv: Which column is the cost? {cause}"]
+}
