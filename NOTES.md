@@ -83,6 +83,10 @@ Each of these was tried, and gives no warning today.
   comes through only if the supplier is known to use points.
 - If a file's name or notes speak of retail prices, and no column is plainly headed as a retail
   price, the cost column is asked about.
+- A note says that VAT is included if it has inc, incl, include, includes, including or "inclusive of"
+  just before "VAT", or included or inclusive just after it, and has neither "not" nor a word for
+  retail. The cost is then asked about, and comes through as quoted. Any other question about the cost
+  takes that one's place.
 - A column holds amounts if even one of its cells is a number or a price, whatever is beside it, as in
   `4.20/kg`, `45p`, `4.20*` or `420 SEK`. So one `0.75` among the packs under `Size` raises the
   question. A measure such as `0.75L` isn't an amount, and nor is a number after two or more words.

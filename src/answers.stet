@@ -18,7 +18,7 @@ pub fn to_choices(file: Intake, answers: [Answer]) -> List<Choice> {
   claim if succeeds {
     result.size == answers.size and every at, choice in result {
       choice.field == answers[at].field
-        and choice.offer == mapping.offer(choice.field, file.columns, file.has_retail_note)
+        and choice.offer == mapping.offer(choice.field, file.columns, file.warnings)
     }
   }
 
@@ -29,7 +29,7 @@ pub fn to_choices(file: Intake, answers: [Answer]) -> List<Choice> {
       fail Refusal { message: "one column can't be two fields" }
     }
 
-    offer = mapping.offer(answer.field, file.columns, file.has_retail_note)
+    offer = mapping.offer(answer.field, file.columns, file.warnings)
     choices.push(Choice { field: answer.field, column: key, offer })
   }
 

@@ -95,7 +95,7 @@ const code_companions = "{Kind.item.words} stock order cat catalogue supplier ou
 // What something may be given for each of, as in "Weight per case".
 const per_units = "unit each item case pack outer bottle kg l litre"
 
-const digits = ascii_set("0123456789")
+pub const digits = ascii_set("0123456789")
 
 const vocabulary: Map<Text, Kind> = build_vocabulary()
 

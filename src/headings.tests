@@ -1,6 +1,7 @@
 import ./columns
 import ./corrections { Corrections }
 import ./mapping
+import ./notes
 
 fn all_mean(meaning: Meaning, texts: [Str]) {
   for text in texts { expect (text, read(text).meaning) == (text, meaning) }
@@ -97,7 +98,7 @@ test "no word is in the vocabulary twice" {
 // Whether the buyer is asked to choose between "Price" and a column with this heading and cell.
 fn is_offered_as_cost(heading: Str, cell: Str, price: Str = "6.00") -> Bool {
   all = columns.describe_all(["Code", heading, "Price"], [["A1", cell, price]])
-  :in_doubt(doubts) = mapping.decide(all, false, Corrections {}) else return false
+  :in_doubt(doubts) = mapping.decide(all, notes.Warnings {}, Corrections {}) else return false
   doubts.any(doubt => doubt.field is :cost and doubt.candidates.sorted() == [1, 2])
 }
 

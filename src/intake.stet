@@ -6,6 +6,7 @@ import ./headings
 import ./items { Fate }
 import ./lines
 import ./mapping { Verdict }
+import ./notes { Warnings }
 import ./sheet { Sheet }
 import ./suppliers
 
@@ -24,7 +25,7 @@ pub data Intake {
   file: Text,
   supplier: Text,
   columns: List<Column>,
-  has_retail_note: Bool,
+  warnings: Warnings,
   verdict: Verdict,
   entries: List<Entry>,
 }
@@ -119,15 +120,14 @@ fn interpret(file: Str, supplier: Str, read: Sheet, known: Corrections) -> Intak
     result.columns == described
   }
 
-  claim if mapping.decide(result.columns, result.has_retail_note, known) returns decided {
+  claim if mapping.decide(result.columns, result.warnings, known) returns decided {
     result.verdict == decided
   }
 
   all = columns.describe_all(read.layout.headings, read.body())
   all_notes = read.notes()
-  has_retail_note =
-    headings.speaks_of_retail(file) or all_notes.any(note => headings.speaks_of_retail(note.text))
-  verdict = mapping.decide(all, has_retail_note, known)
+  warnings = notes.warnings_in(file, all_notes)
+  verdict = mapping.decide(all, warnings, known)
   (fates, cost_heading) = match verdict {
     :settled(chosen) => {
       has_pence_note = all_notes.any(note => note.says_pence(chosen.cost))
@@ -145,7 +145,7 @@ fn interpret(file: Str, supplier: Str, read: Sheet, known: Corrections) -> Intak
     Entry { file, supplier, cost_heading, start: row.start, end: row.end, text, fate: fates[at] }
   })
 
-  Intake { file, supplier, columns: all, has_retail_note, verdict, entries }
+  Intake { file, supplier, columns: all, warnings, verdict, entries }
 }
 
 spec fn accounts_for(entries: [Entry], all_lines: [Text]) -> Bool {

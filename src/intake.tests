@@ -498,9 +498,14 @@ test "any other mention of VAT changes nothing" {
     "Prices exclude VAT",
     "Prices include delivery. VAT is extra",
     "Zinc vat lids to follow",
-    "A3_Carriage inc VAT_POA_",
   )
   for file in files_with(note, :comma) {
+    expect (file, imported_codes(take_in("acme.csv", file))) == (file, ["A1", "A2"])
+  }
+}
+
+test "an item's own words aren't a note about VAT" {
+  for file in files_with("A3_Carriage inc VAT_POA_", :comma)[1..] {
     expect (file, imported_codes(take_in("acme.csv", file))) == (file, ["A1", "A2"])
   }
 }

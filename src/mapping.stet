@@ -2,6 +2,7 @@
 import ./assignment { Gain, Pick }
 import ./columns { Column, Field }
 import ./corrections { Corrections, Offer, Recall }
+import ./notes { Warnings }
 
 // A column has to score more than this to be given to a field.
 const pass_mark = 20
@@ -29,7 +30,7 @@ pub fn Mapping.column_for(self, field: Field) -> Size? {
   }
 }
 
-pub type Cause = several | unclear | missing | retail_note | changed
+pub type Cause = several | unclear | missing | retail_note | vat_note | changed
 
 // `candidates` has the likeliest column first.
 pub data Doubt { field: Field, cause: Cause, candidates: List<Size> }
@@ -59,8 +60,7 @@ pub spec fn preferred(known: Corrections, cost: Column, rival: Column) -> Bool {
   }
 }
 
-// `has_retail_note` says that something outside the table, such as its title, speaks of retail.
-pub fn decide(all: [Column], has_retail_note: Bool, known: Corrections) -> Verdict {
+pub fn decide(all: [Column], warnings: Warnings, known: Corrections) -> Verdict {
   // **If two columns could both be the cost, the buyer is asked,** unless she's already chosen
   // between those two.
   claim if result is :settled(mapping) {
@@ -82,7 +82,7 @@ pub fn decide(all: [Column], has_retail_note: Bool, known: Corrections) -> Verdi
   // **Her choices are used.** If one no longer applies, the file isn't settled without it.
   claim if result is :settled(mapping) {
     every field: Field {
-      match known.recall(field, all.map(column => column.key), offer(field, all, has_retail_note)) {
+      match known.recall(field, all.map(column => column.key), offer(field, all, warnings)) {
         :chosen(column) => mapping.column_for(field) == column
         :outdated => false
         :never_asked => true
@@ -93,9 +93,9 @@ pub fn decide(all: [Column], has_retail_note: Bool, known: Corrections) -> Verdi
   claim if result is :in_doubt(doubts) { not doubts.is_empty() }
 
   keys = all.map(column => column.key)
-  recalls = Field.all.map(field => known.recall(field, keys, offer(field, all, has_retail_note)))
+  recalls = Field.all.map(field => known.recall(field, keys, offer(field, all, warnings)))
   picks = assignment.solve(Field.all.map(field => gains_for(field, all, recalls)))
-  cost = decide_cost(all, picks[Int(Field.cost)], has_retail_note, known)
+  cost = decide_cost(all, picks[Int(Field.cost)], warnings, known)
   decisions = Field.all.map(field => {
     if field is :cost {
       cost
@@ -127,7 +127,7 @@ fn Decision.column(self) -> Size? {
 }
 
 // No lead is enough for the cost. Any rival at all is too close, however badly it scores.
-fn decide_cost(all: [Column], pick: Pick?, has_retail_note: Bool, known: Corrections) -> Decision {
+fn decide_cost(all: [Column], pick: Pick?, warnings: Warnings, known: Corrections) -> Decision {
   claim if result is :use(some(cost)) {
     cost < all.size and every at in 0..all.size {
       at == cost or not shows_a_price(all[at]) or preferred(known, all[cost], all[at])
@@ -139,11 +139,7 @@ fn decide_cost(all: [Column], pick: Pick?, has_retail_note: Bool, known: Correct
       or any choice in known.choices { choice.field == :cost and choice.column == all[cost].key }
   }
 
-  claim match known.recall(
-    :cost,
-    all.map(column => column.key),
-    offer(:cost, all, has_retail_note),
-  ) {
+  claim match known.recall(:cost, all.map(column => column.key), offer(:cost, all, warnings)) {
     :chosen(column) => result == :use(column)
     :outdated => result is :ask(_)
     :never_asked => true
@@ -151,7 +147,7 @@ fn decide_cost(all: [Column], pick: Pick?, has_retail_note: Bool, known: Correct
 
   // Once she has chosen, the scores are never trusted again: the only price that's left may be one
   // that she turned down.
-  match known.recall(:cost, all.map(column => column.key), offer(:cost, all, has_retail_note)) {
+  match known.recall(:cost, all.map(column => column.key), offer(:cost, all, warnings)) {
     :chosen(column) => return :use(column)
     :outdated => return :ask(:changed)
     :never_asked => {}
@@ -164,11 +160,11 @@ fn decide_cost(all: [Column], pick: Pick?, has_retail_note: Bool, known: Correct
   }
 
   // A note about retail prices is explained if they have a column of their own.
-  if has_retail_note and not all.any(column => column.is_retail_price()) {
+  if not warnings.retail.is_empty() and not all.any(column => column.is_retail_price()) {
     return :ask(:retail_note)
   }
 
-  :use(first)
+  if warnings.vat.is_empty() { :use(first) } else { :ask(:vat_note) }
 }
 
 fn decide_other(field: Field, all: [Column], pick: Pick?, recall: Recall) -> Decision {
@@ -230,7 +226,7 @@ fn candidates(field: Field, all: [Column]) -> List<Size> {
 }
 
 // What a choice for this field is a choice among.
-pub fn offer(field: Field, all: [Column], has_retail_note: Bool) -> Offer {
+pub fn offer(field: Field, all: [Column], warnings: Warnings) -> Offer {
   claim if field is :cost {
     every column in all {
       not shows_a_price(column) or result.candidates.has(column.key)
@@ -239,7 +235,7 @@ pub fn offer(field: Field, all: [Column], has_retail_note: Bool) -> Offer {
 
   Offer {
     candidates: all.filter(column => is_candidate(field, column, all)).map(column => column.key),
-    has_retail_note: has_retail_note and field is :cost,
+    has_retail_note: not warnings.retail.is_empty() and field is :cost,
   }
 }
 

@@ -6,8 +6,8 @@ fn columns_of(lines: [Str]) -> List<Column> {
   columns.describe_all(cells[0], cells[1..])
 }
 
-fn verdict_on(lines: [Str], has_retail_note: Bool = false) -> Verdict {
-  decide(columns_of(lines), has_retail_note, Corrections {})
+fn verdict_on(lines: [Str], warnings: Warnings = Warnings {}) -> Verdict {
+  decide(columns_of(lines), warnings, Corrections {})
 }
 
 fn asks(field: Field, cause: Cause, take candidates: List<Size>) -> Verdict {
@@ -91,9 +91,10 @@ test "a lone price is asked about if it may not be hers" {
 }
 
 test "a note about retail prices is asked about, unless they have a column" {
-  expect verdict_on(["Code;Price", "A1;4.50"], true) == asks(:cost, :retail_note, [1])
-  expect verdict_on(["Code;Price;RRP", "A1;4.50;6.00"], true) is :settled(_)
-  expect verdict_on(["Code;Price;Retail barcode", "A1;4.50;5012345678900"], true)
+  retail = Warnings { retail: Set.of(["Retail"]) }
+  expect verdict_on(["Code;Price", "A1;4.50"], retail) == asks(:cost, :retail_note, [1])
+  expect verdict_on(["Code;Price;RRP", "A1;4.50;6.00"], retail) is :settled(_)
+  expect verdict_on(["Code;Price;Retail barcode", "A1;4.50;5012345678900"], retail)
     == asks(:cost, :retail_note, [1])
 }
 
@@ -109,10 +110,10 @@ fn verdict_after(earlier: [Str], field: Field, at: Size?, lines: [Str]) -> Verdi
   choice = Choice {
     field,
     column: at.map(index => all[index].key),
-    offer: offer(field, all, false),
+    offer: offer(field, all, Warnings {}),
   }
 
-  decide(columns_of(lines), false, Corrections { choices: [choice] })
+  decide(columns_of(lines), Warnings {}, Corrections { choices: [choice] })
 }
 
 test "her choice of cost holds when the columns move, and not when they change" {

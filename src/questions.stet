@@ -79,6 +79,7 @@ fn about_column(file: Intake, doubt: Doubt, command: Str) -> Question {
     :unclear => "The heading doesn't make it clear."
     :missing => "None looks like it."
     :retail_note => "The file's name or a note in it speaks of retail prices."
+    :vat_note => "A note in it says that prices include VAT."
     :changed => "The file has changed since you last said."
   }
 
