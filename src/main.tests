@@ -437,3 +437,31 @@ test "prices that a note says include VAT are asked about" with scenarios {
     expect run_command("import in out").exit_code == 1 and costs_from("acme") == ["4.50"]
   })
 }
+
+test "an RRP column doesn't excuse a retail note over a plain price" with scenarios {
+  with_tool(() => {
+    write_file("in/acme.csv", "Retail price list\nCode,Description,Price,RRP\nA1,Beans,4.50,\n")
+    write_file("in/bolt.csv", ",,Retail,\nCode,Description,Price,RRP\nB1,Tea,4.50,4.99\n")
+    write_file(
+      "in/cole.csv",
+      "Trade and retail prices\nCode,Description,Trade price,RRP\nC1,Milk,4.50,6.99\n",
+    )
+    result = run_command("import in out")
+    question = "Which column is the cost? The file's name or a note in it speaks of retail prices."
+    expect result.exit_code == 1
+    expect result.stdout.lines() == [
+      "acme.csv: 0 imported, 2 set aside",
+      "bolt.csv: 0 imported, 2 set aside",
+      "cole.csv: 1 imported, 1 set aside",
+      `  code = "Code", description = "Description", cost = "Trade price"`,
+      "",
+      "1. acme.csv: {question}",
+      `   "Price": 4.50`,
+      "       pricelist correct in/acme.csv --cost Price",
+      "",
+      "2. bolt.csv: {question}",
+      `   "Price": 4.50`,
+      "       pricelist correct in/bolt.csv --cost Price",
+    ]
+  })
+}
