@@ -79,6 +79,15 @@ pub fn decide(all: [Column], warnings: Warnings, known: Corrections) -> Verdict 
     }
   }
 
+  // **After a word of retail prices, a column isn't taken unasked,** unless its heading says that
+  // she pays it and the retail prices have a column of their own.
+  claim if result is :settled(mapping) and not warnings.retail.is_empty() {
+    (all[mapping.cost].heading.meaning is :cost and any column in all { column.is_retail_price() })
+      or any choice in known.choices {
+        choice.field == :cost and choice.column == all[mapping.cost].key
+      }
+  }
+
   // **Her choices are used.** If one no longer applies, the file isn't settled without it.
   claim if result is :settled(mapping) {
     every field: Field {
@@ -136,6 +145,11 @@ fn decide_cost(all: [Column], pick: Pick?, warnings: Warnings, known: Correction
 
   claim if result is :use(some(cost)) {
     all[cost].heading.meaning is :cost | :price
+      or any choice in known.choices { choice.field == :cost and choice.column == all[cost].key }
+  }
+
+  claim if result is :use(some(cost)) and not warnings.retail.is_empty() {
+    (all[cost].heading.meaning is :cost and any column in all { column.is_retail_price() })
       or any choice in known.choices { choice.field == :cost and choice.column == all[cost].key }
   }
 
