@@ -5,8 +5,6 @@ Each of these was tried, and gives no warning today.
 1. Should whole numbers under an unknown heading be a rival to a price with decimals? With `Price` 6.50
    beside `Yours` 4, she's asked at most about the pack size, and `Price` is imported. Asking would
    add a question for most columns of counts.
-3. Should a note about retail prices be asked about even if there's an `RRP` column? That column
-   explains it today, even if it's empty, or the note is `Retail` written just over `Price`.
 4. Should she be asked again when a note about retail prices changes? An answer given for `Retail
    orders welcome` also covers a later `Retail price list`. Asking would mean saving the note's words.
 5. Is `Acme 6 Jan 2027` from `acme`? It's taken for `acme 6`, since `Depot 6` could be a name, and so
@@ -81,8 +79,9 @@ Each of these was tried, and gives no warning today.
   that mostly has decimals. Writing it as `450.00` lets it through.
 - In a comma-separated file, a cost that would make a decimal with the cell beside it, as in `6,12`,
   comes through only if the supplier is known to use points.
-- If a file's name or notes speak of retail prices, and no column is plainly headed as a retail
-  price, the cost column is asked about.
+- If a file's name or notes speak of retail prices, the cost column is asked about, unless another is
+  plainly headed as a retail price and the cost's heading says that she pays it. `Cost`, `Net` and
+  `Trade price` say so, but `Price`, `Unit price` and `Your price` don't.
 - A note says that VAT is included if it has inc, incl, include, includes, including or "inclusive of"
   just before "VAT", or included or inclusive just after it, and has neither "not" nor a word for
   retail. The cost is then asked about, and comes through as quoted. Any other question about the cost

@@ -173,12 +173,17 @@ fn decide_cost(all: [Column], pick: Pick?, warnings: Warnings, known: Correction
     return :ask(:unclear)
   }
 
-  // A note about retail prices is explained if they have a column of their own.
-  if not warnings.retail.is_empty() and not all.any(column => column.is_retail_price()) {
+  if not warnings.retail.is_empty() and not is_excused(all[first], all) {
     return :ask(:retail_note)
   }
 
   if warnings.vat.is_empty() { :use(first) } else { :ask(:vat_note) }
+}
+
+// A note about retail prices isn't about a column whose heading says that she pays it, if they have
+// a column of their own.
+fn is_excused(cost: Column, all: [Column]) -> Bool {
+  cost.heading.meaning is :cost and all.any(column => column.is_retail_price())
 }
 
 fn decide_other(field: Field, all: [Column], pick: Pick?, recall: Recall) -> Decision {

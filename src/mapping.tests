@@ -90,10 +90,13 @@ test "a lone price is asked about if it may not be hers" {
   expect verdict_on(["Code;RRP", "A1;4.50"]) == asks(:cost, :missing, [])
 }
 
-test "a note about retail prices is asked about, unless they have a column" {
+test "a note about retail prices is asked about, unless they and her cost are both so headed" {
   retail = Warnings { retail: Set.of(["Retail"]) }
   expect verdict_on(["Code;Price", "A1;4.50"], retail) == asks(:cost, :retail_note, [1])
-  expect verdict_on(["Code;Price;RRP", "A1;4.50;6.00"], retail) is :settled(_)
+  expect verdict_on(["Code;Cost", "A1;4.50"], retail) == asks(:cost, :retail_note, [1])
+  expect verdict_on(["Code;Price;RRP", "A1;4.50;6.00"], retail) == asks(:cost, :retail_note, [1])
+  expect verdict_on(["Code;{each("Cost", "Trade price")};RRP", "A1;4.50;6.00"], retail)
+    is :settled(_)
   expect verdict_on(["Code;Price;Retail barcode", "A1;4.50;5012345678900"], retail)
     == asks(:cost, :retail_note, [1])
 }
