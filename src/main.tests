@@ -465,3 +465,43 @@ test "an RRP column doesn't excuse a retail note over a plain price" with scenar
     ]
   })
 }
+
+test "a day or a quarter in a file's name doesn't make a new supplier" with scenarios {
+  with_tool(() => {
+    write_file("new/Depot 1 6-1-27.csv", "Code,Description,Price\nA1,Beans,4.50\n")
+    write_file("new/Depot 2 6-1-27.csv", "Code,Description,Price\nA1,Beans,4.60\n")
+    write_file("new/Ivor Feb27.csv", "Code,Description,Price\nA1,Beans,4.60\n")
+    write_file("new/Q1 2027 Ivor.csv", "Code,Description,Price\nA1,Beans,4.50\n")
+    result = run_command("import new out")
+    question =
+      "An item has two different costs. Is a row wrong, or is an old file still in the folder?"
+    expect result.exit_code == 1
+    expect result.stdout.lines() == [
+      "Depot 1 6-1-27.csv: 1 imported, 0 set aside",
+      usual_columns,
+      "Depot 2 6-1-27.csv: 1 imported, 0 set aside",
+      usual_columns,
+      "Ivor Feb27.csv: 0 imported, 1 set aside",
+      usual_columns,
+      "Q1 2027 Ivor.csv: 0 imported, 1 set aside",
+      usual_columns,
+      "",
+      "1. Ivor Feb27.csv: {question}",
+      "   Line 2: A1,Beans,4.60",
+      "",
+      "2. Q1 2027 Ivor.csv: {question}",
+      "   Line 2: A1,Beans,4.50",
+    ]
+  })
+}
+
+test "an answer outlasts the day in a name, and an old name can be forgotten" with scenarios {
+  with_tool(() => {
+    write_file(memory_file, `{"suppliers": {"acme 6": {"decimal_mark": "comma", "choices": []}}}`)
+    write_file("jan/Acme 6 Jan 2027.csv", net_and_list)
+    write_file("feb/Acme 3 Feb 2027.csv", net_and_list)
+    expect run_command("correct 'jan/Acme 6 Jan 2027.csv' --cost 2").exit_code == 0
+    expect run_command("forget 'acme 6'").exit_code == 0
+    expect run_command("import feb out").exit_code == 0 and costs_from("acme") == ["4.00"]
+  })
+}
