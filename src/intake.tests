@@ -151,6 +151,7 @@ table Filler        | text: Str {
   spelled_date      | "6 Jan 2027"
   ordinal_date      | "21st January"
   joined_date       | "Jan2027"
+  quarter           | "Q1 2027"
   version           | "v2"
   minor_version     | "V1.2"
   spelled_version   | "version 3"
@@ -368,12 +369,19 @@ test "two account numbers are two suppliers, and two months are one" {
   expect supplier_of == ["account 20123456", "account 20654321", "acme", "acme"]
 }
 
-type Day = Int where 1 <= it <= 28
+type Day = Int where 1 <= it <= 31
 type Month = Int where 1 <= it <= 12
 
 const month_names = [
   "Jan", "Feb", "March", "Apr", "May", "June", "Jul", "Aug", "Sept", "Oct", "Nov", "Dec",
 ]
+
+table ordinal_ending(day: Day) -> Str {
+  1 or 21 or 31 => "st"
+  2 or 22       => "nd"
+  3 or 23       => "rd"
+  else          => "th"
+}
 
 test "a date that can't be part of a name is dropped, at either end" (day: Day, month: Month) {
   (dd, mm, name) = (day.zero_pad(2), month.zero_pad(2), month_names[month - 1])
@@ -382,16 +390,60 @@ test "a date that can't be part of a name is dropped, at either end" (day: Day, 
     "2027-{mm}-{dd}",
     "2027{mm}{dd}",
     "{dd}.{mm}.2027",
-    "{name} 2027",
-    "{name}2027",
+    "{day}-{month}-27",
+    "{dd}.{mm}.27",
+    "{day}.{month}.2027",
+    "{day} {name} 2027",
+    "{dd}-{name}-27",
+    "{day}{ordinal_ending(day)} {name} 27",
+    "{day} {name}27",
+    "{dd}{name}2027",
+    "({day} {name} 2027)",
+    "{name} {day} 2027",
+    "{name} {day} 27",
+    "{name} {day}{ordinal_ending(day)}, 2027",
+    "Q{(month + 2) / 3} 2027",
+    "Q{(month + 2) / 3}-27",
+    "2027 Q{(month + 2) / 3}",
   ]
   for date in dates {
-    for file in ["Depot 1 {date}.csv", "{date} Depot 1.csv"] {
+    for file in ["Depot 1 {date}.csv", "{date} Depot 1.csv", "Depot 1 prices {date} v2.csv"] {
       expect (file, suppliers.name_from(file)) == (file, "depot 1")
     }
+
+    expect suppliers.name_from("{date}.csv") fails suppliers.Unnamed {}
   }
 
   expect suppliers.name_from("Depot 1 ({name} 2027).csv") == "depot 1"
+}
+
+type Depot = Int where 0 <= it <= 99
+
+test "a number just before a month and a year is the day, if it can be" (
+  depot: Depot,
+  month: Month,
+) {
+  name = month_names[month - 1]
+  supplier = if 1 <= depot <= 31 { "depot" } else { "depot {depot}" }
+  for date in ["{name} 2027", "{name}2027", "{name} 27", "{name}27"] {
+    expect (date, suppliers.name_from("Depot {depot} {date}.csv")) == (date, supplier)
+    expect (date, suppliers.name_from("{date} Depot {depot}.csv")) == (date, "depot {depot}")
+    expect (date, suppliers.name_from("Acme {date}.csv")) == (date, "acme")
+  }
+}
+
+test "numbers that are only like a date still tell suppliers apart" {
+  (file, supplier) = each(
+    ("Depot 6 2027-01.csv", "depot 6"),
+    ("Depot 6 Jan.csv", "depot 6"),
+    ("Depot 1 01-2027.csv", "depot 1 01"),
+    ("Store 7-11 2027.csv", "store 7 11"),
+    ("Account 20-45-67.csv", "account 20 45 67"),
+    ("Jan27 21 Club.csv", "21 club"),
+    ("Q8 2027.csv", "q8"),
+    ("Q1 prices.csv", "q1"),
+  )
+  expect suppliers.name_from(file) == supplier
 }
 
 type SixDigits = Int where 0 <= it <= 999_999
