@@ -7,9 +7,6 @@ Each of these was tried, and gives no warning today.
    add a question for most columns of counts.
 4. Should she be asked again when a note about retail prices changes? An answer given for `Retail
    orders welcome` also covers a later `Retail price list`. Asking would mean saving the note's words.
-5. Is `Acme 6 Jan 2027` from `acme`? It's taken for `acme 6`, since `Depot 6` could be a name, and so
-   her answers don't last. So it is with `6-1-27`, `01-2027` and `202701`. The other way, `Fisher Price`
-   is `fisher`, and `J.Smith` and `J.Jones`, with no extension, are both `j`.
 6. Should the check for a lost comma be stricter? It lets through 45 among costs of 0,42, and 450 in a
    file where at most half of the costs have decimals. A stricter one would hold more real whole costs.
 7. Should a row's own words, as `RRP` in a `Type` column, or a second table whose headings are all in
@@ -33,11 +30,17 @@ Each of these was tried, and gives no warning today.
 ### Files
 - Every file directly in the folder is read, apart from those whose names start with a dot. A
   workbook, a PDF, a subfolder or a file with no table is set aside whole, with a question.
-- In a name with no supplier in it, a date may be written as in `6 Jan 2027`, `6-1-27`, `060127` or
-  `Jan2027`, and a number of one or two digits is a version or a copy, as in `Price list 2`. Any other
+- In a name with no supplier in it, a date may be written as in `6 Jan 2027`, `6-1-27`, `060127`,
+  `Q1 2027` or `Jan2027`, and a number of one or two digits is a version or a copy, as in `Price list 2`. Any other
   number is taken for a supplier, and so is one that starts the name and isn't a date, as in `7-11`.
 - A date is dropped from either end of a supplier's name if it's written as in `2027-01`, `2027-01-06`,
-  `20270106`, `06.01.2027`, `Jan 2027` or `Jan2027`, and from the end as in `(Jan 2027)` too.
+  `20270106`, `6-1-27`, `06.01.2027`, `Jan 2027`, `Jan27`, `6th January 27`, `January 6, 2027`,
+  `(6 Jan 2027)`, `Q1 2027` or `2027 Q1`. The numbers of `Acme 01-2027`, `Acme 202701` and `Acme 6 Jan`
+  aren't all dropped.
+- A number from 1 to 31 just before a month and its year is the day, unless a bracket is between them
+  or the date has a day already. So `Depot 6 (Jan 2027)` and `Depot 6 January 3 2027` are `depot 6`.
+- A date such as `6-1-27` needs the same gap twice, so `Store 7-11 2027` is `store 7 11`.
+- `Fisher Price` is `fisher`, and `J.Smith` and `J.Jones`, with no extension, are both `j`.
 - A file that can't be read is reported as that, whatever its name.
 - A file may be in UTF-8, Windows-1252, or UTF-16 with a byte-order mark. Its separator may be a
   comma, a semicolon, a tab, `|`, `~` or `:`. Columns that are lined up with spaces aren't read.

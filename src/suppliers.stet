@@ -2,6 +2,9 @@
 import unicode
 import ./headings
 
+const max_date_words = 3
+const date_punctuation = ascii_set("(),")
+
 // A file's name has nothing in it but what any supplier might put there.
 pub data Unnamed {}
 
@@ -11,12 +14,12 @@ pub fn name_from(file_name: Str) -> Text {
   // **A name with only words such as "prices", "jan", "2027" and "v2" gives no supplier.**
   claim if words_in(file_name) returns words and words.all(word => is_noise(word)) { fails }
 
-  // **Only such words and the numbers of a date are dropped,** so any other tells suppliers apart.
+  // **Only such words and the parts of a date are dropped,** so any other tells suppliers apart.
   claim if succeeds and words_in(file_name) returns words {
     any start in 0..=words.size {
       any end in start..=words.size {
         result == words[start..end].join(" ")
-          and every at, word in words { start <= at < end or is_noise(word) or is_two_digits(word) }
+          and every at, word in words { start <= at < end or may_be_dropped(word) }
       }
     }
   }
@@ -24,12 +27,12 @@ pub fn name_from(file_name: Str) -> Text {
   words = words_in(file_name)
   if names_nobody(words) { fail Unnamed {} }
 
-  start = leading_date_size(words)
+  start = leading_date_size(words, file_name)
   var end = words.size
   loop {
-    invariant every at, word in words { start <= at < end or is_noise(word) or is_two_digits(word) }
+    invariant every at, word in words { start <= at < end or may_be_dropped(word) }
 
-    dropped = trailing_noise_size(words[start..end])
+    dropped = trailing_noise_size(words[start..end], file_name)
     if dropped == 0 or dropped >= end - start { return words[start..end].join(" ") }
     end -= dropped
   }
@@ -68,6 +71,7 @@ fn names_nobody(words: [Text]) -> Bool {
       or is_run_together_date(piece)
       or (is_ordinal_ending(piece) and at > 0 and is_small_number(pieces[at - 1]))
       or (piece is "v" | "ver" | "version" | "rev" and pieces.get(at + 1)?.to_u64() is not none)
+      or (piece == "q" and is_dated_quarter(pieces, at))
     if not is_filler { return false }
   }
 
@@ -84,23 +88,30 @@ fn pieces_of(word: Str) -> List<Text> {
       word,
       char => char.is_space() or char is '(' | ')' | '[' | ']' | ',' | '+' | '–' | '—',
     )
-    .flat_map(part => {
-      chars = part.char_list()
-      chars.chunks_by(char => char.is_digit()).map(run => Text.from_chars(run))
-    })
+    .flat_map(part => runs_in(part))
 }
 
 // For pieces that start with a small number: "6 Jan", "6th Jan", "6-1-27", "01-2027" or "06.01".
 fn starts_with_date(pieces: [Text]) -> Bool {
   match pieces {
-    [day, month, ..] if headings.is_month(month) => is_day(day)
-    [_, ending, month, ..] if is_ordinal_ending(ending) => headings.is_month(month)
-    [_, month, year, ..]
-      if is_small_number(month) and (is_two_digits(year) or headings.is_year(year)) => true
+    [day, month, ..] if starts_with_month(month) => is_day(day)
+    [_, ending, month, ..] if is_ordinal_ending(ending) => starts_with_month(month)
+    [_, month, year, ..] if is_small_number(month) and is_any_year(year) => true
     [month, year, ..] if headings.is_year(year) => is_month_number(month)
     [day, month, ..] => is_two_digits(day) and is_month_number(month)
     else => false
   }
+}
+
+fn starts_with_month(piece: Str) -> Bool {
+  date_parts(piece).first() is some(part) and headings.is_month(part)
+}
+
+// Whether the "q" at `at` is in "Q1 2027" or "2027 Q1". Without a year, Q1 may be a supplier.
+fn is_dated_quarter(pieces: [Text], at: Size) -> Bool {
+  before = (pieces.get(at - 1) else "").trim_chars(date_punctuation)
+  after = (pieces.get(at + 2) else "").trim_chars(date_punctuation)
+  is_quarter(pieces.get(at + 1) else "") and (headings.is_year(before) or is_any_year(after))
 }
 
 // Such as 202701, 060127 or 06012027.
@@ -114,30 +125,91 @@ fn is_run_together_date(word: Str) -> Bool {
   }
 }
 
-// Counts the words of a date, if none of them could be part of a name such as "Depot 6".
-fn leading_date_size(words: [Text]) -> Size {
-  claim result <= words.size
-    and every word in words[..result] { is_noise(word) or is_two_digits(word) }
+// Counts the words of the longest date that these start with.
+fn leading_date_size(words: [Text], file_name: Str) -> Size {
+  claim result <= words.size and every word in words[..result] { may_be_dropped(word) }
 
+  for size in reverse 1..=min(words.size, max_date_words) {
+    if is_date(words[..size], file_name) { return size }
+  }
+
+  0
+}
+
+fn trailing_noise_size(words: [Text], file_name: Str) -> Size {
+  claim result <= words.size
+  claim every word in words[words.size - result..] { may_be_dropped(word) }
+
+  for size in reverse 1..=min(words.size, max_date_words) {
+    if is_date(words[words.size - size..], file_name) { return size }
+  }
+
+  if words.last() is some(word) and is_noise(word) { 1 } else { 0 }
+}
+
+fn is_date(words: [Text], file_name: Str) -> Bool {
+  claim if result {
+    every word in words { may_be_dropped(word) }
+  }
+
+  // A bracket keeps the 1 of "Depot 1 (Jan 2027)" out of the date.
+  if words.is_empty() or words[1..].any(word => word.starts_with("(")) { return false }
+  is_padded_date(words)
+    or is_other_date(words.flat_map(word => date_parts(word)), words.size, file_name)
+}
+
+// Such as "2027-01", "2027-01-06", "06.01.2027" or "20270106".
+fn is_padded_date(words: [Text]) -> Bool {
   match words {
-    [year, month, day, ..]
-      if headings.is_year(year) and is_two_digits(month) and is_two_digits(day) => 3
-    [year, month, ..] if headings.is_year(year) and is_two_digits(month) => 2
-    [day, month, year, ..]
-      if is_two_digits(day) and is_two_digits(month) and headings.is_year(year) => 3
-    [month, year, ..] if headings.is_month(month) and headings.is_year(year) => 2
-    [date, ..] if is_compact_date(date) or is_month_and_year(date) => 1
-    else => 0
+    [year, month, day] if headings.is_year(year) => is_two_digits(month) and is_two_digits(day)
+    [day, month, year] => is_two_digits(day) and is_two_digits(month) and headings.is_year(year)
+    [year, month] => headings.is_year(year) and is_two_digits(month)
+    [date] => is_compact_date(date)
+    else => false
   }
 }
 
-fn trailing_noise_size(words: [Text]) -> Size {
-  claim result <= words.size
-  claim every word in words[words.size - result..] { is_noise(word) or is_two_digits(word) }
+// Such as "6-1-27", "6th January 27", "January 6 2027", "Jan27" or "Q1 2027".
+fn is_other_date(parts: [Text], word_count: Size, file_name: Str) -> Bool {
+  match parts {
+    [month, year] => headings.is_month(month) and is_any_year(year)
+    [day, month, year] if is_day(day) and headings.is_month(month) => is_any_year(year)
+    // The 21 of "Jan27 21 Club" isn't a year.
+    [month, day, year] if headings.is_month(month) and is_day(day) =>
+      headings.is_year(year) or (is_two_digits(year) and word_count == 3)
+    [day, ending, month, year] if is_day(day) and is_ordinal_ending(ending) =>
+      headings.is_month(month) and is_any_year(year)
+    [month, day, ending, year] =>
+      headings.is_month(month) and is_day(day) and is_ordinal_ending(ending) and is_any_year(year)
+    ["q", quarter, year] => is_quarter(quarter) and is_any_year(year)
+    [year, "q", quarter] => headings.is_year(year) and is_quarter(quarter)
+    // The gaps have to be alike, since the 1 of "Depot 1 01-2027" isn't a day.
+    [day, month, year] => is_day(day)
+      and is_small_number(month)
+      and month.to_u64() is some(1..=12)
+      and is_any_year(year)
+      and [" ", "-", "_", ".", " - "].any(gap => file_name.contains(parts.join(gap)))
+    else => false
+  }
+}
 
-  if leading_date_size(words.last_items(3)) == 3 { return 3 }
-  if leading_date_size(words.last_items(2)) == 2 { return 2 }
-  if words.last() is some(word) and is_noise(word) { 1 } else { 0 }
+// "(6th" is 6 and th, and "jan27," is jan and 27.
+fn date_parts(word: Str) -> List<Text> { runs_in(word.trim_chars(date_punctuation)) }
+
+fn runs_in(text: Str) -> List<Text> {
+  chars = text.char_list()
+  chars.chunks_by(char => char.is_digit()).map(run => Text.from_chars(run))
+}
+
+// Whether a word is noise, or has nothing in it but the parts of a date.
+spec fn may_be_dropped(word: Text) -> Bool {
+  is_noise(word) or is_two_digits(word) or every part in date_parts(word) {
+    is_small_number(part)
+      or headings.is_year(part)
+      or headings.is_month(part)
+      or is_ordinal_ending(part)
+      or part == "q"
+  }
 }
 
 fn is_noise(word: Str) -> Bool {
@@ -160,7 +232,11 @@ fn is_date_word(word: Str) -> Bool {
 
 fn is_small_number(word: Str) -> Bool { word.size <= 2 and word.to_u64() is not none }
 
-fn is_day(word: Str) -> Bool { word.to_u64() is some(1..=31) }
+fn is_any_year(word: Str) -> Bool { headings.is_year(word) or is_two_digits(word) }
+
+fn is_quarter(word: Str) -> Bool { word.size == 1 and word.to_u64() is some(1..=4) }
+
+fn is_day(word: Str) -> Bool { is_small_number(word) and word.to_u64() is some(1..=31) }
 
 fn is_month_number(word: Str) -> Bool { word.size == 2 and word.to_u64() is some(1..=12) }
 
