@@ -505,3 +505,43 @@ test "an answer outlasts the day in a name, and an old name can be forgotten" wi
     expect run_command("import feb out").exit_code == 0 and costs_from("acme") == ["4.00"]
   })
 }
+
+test "an answer for one retail note doesn't cover another" with scenarios {
+  table_alone = "Code,Description,Price\nH1,Beans,6.50\n"
+  with_tool(() => {
+    write_file("jan/Hart 6 Jan 2027.csv", "Retail orders welcome from 6 Jan 2027\n{table_alone}")
+    expect run_command("correct 'jan/Hart 6 Jan 2027.csv' --cost Price")
+      == CommandResult { stdout: "Remembered for hart. Run the import again to use it.\n" }
+
+    write_file(
+      "feb/Hart 3rd February 2027.csv",
+      "RETAIL orders welcome from 3 February 2027!\n{table_alone}",
+    )
+    expect run_command("import feb out").exit_code == 0 and costs_from("hart") == ["6.50"]
+
+    write_file("mar/Hart 2-3-27.csv", "Retail price list\n{table_alone}")
+    result = run_command("import mar out")
+    expect result.exit_code == 1
+    expect result.stdout.lines() == [
+      "Hart 2-3-27.csv: 0 imported, 2 set aside",
+      "",
+      "1. Hart 2-3-27.csv: Which column is the cost? The file has changed since you last said.",
+      `   "Price": 6.50`,
+      "       pricelist correct 'mar/Hart 2-3-27.csv' --cost Price",
+    ]
+  })
+}
+
+test "an answer that an earlier version saved doesn't cover a warning" with scenarios {
+  saved = concat([
+    `{"suppliers": {"acme": {"choices": [{"field": "cost", "column": "price", `,
+    `"offer": {"candidates": ["price"], "has_retail_note": true}}]}}}`,
+  ])
+  with_tool(() => {
+    write_file(memory_file, saved)
+    write_file("in/acme.csv", "{each("Retail orders welcome", "Inc VAT")}\nCode,Price\nA1,4.50\n")
+    expect run_command("import in out").stdout.contains("The file has changed since you last said.")
+    expect run_command("correct in/acme.csv --cost Price").exit_code == 0
+    expect run_command("import in out").exit_code == 0 and costs_from("acme") == ["4.50"]
+  })
+}
