@@ -561,3 +561,68 @@ test "an item's own words aren't a note about VAT" {
     expect (file, imported_codes(take_in("acme.csv", file))) == (file, ["A1", "A2"])
   }
 }
+
+// `again` is the same note, but for its capitals, punctuation, numbers and months.
+table Remark | text: Str                               | again: Str                                | is_warning: Bool {
+  welcome    | "Retail orders welcome from 6 Jan 2027" | "retail ORDERS welcome, from 3rd May 27!" | true
+  title      | "RetailPrice list (R.R.P.)"             | "RETAIL PRICE-LIST RRP Jan2027"           | true
+  taxed      | "We're pricing inc VAT at 20%"          | "Were pricing inc. V.A.T. at 17.5"        | true
+  all_taxed  | "All prices include VAT"                | "All prices include VAT;;"                | true
+  closed     | "Closed on Monday"                      | "CLOSED on Monday"                        | false
+}
+
+type Remarks = List<Remark> where it.size <= 3
+type Answered = List<Remarks> where it.size <= 3
+
+test "a file comes through just if she has answered for each of its warnings" (
+  answered: Answered,
+  now: Remarks,
+) {
+  set_time_limit(120s)
+  table_alone = "\nCode;Name;Price\nA1;Beans;4.50\n"
+  memory = after_choosing_price(
+    answered.map(remarks => "{remarks.map(remark => remark.text).join("\n")}{table_alone}")
+  )
+  file = "{now.map(remark => remark.again).join("\n")}{table_alone}"
+  is_covered = now.all(remark => not remark.is_warning or answered.any(seen => seen.has(remark)))
+  expect (imported_codes(take_in("acme.csv", file, memory)) == ["A1"]) == is_covered
+}
+
+// What's remembered once she has chosen a cost in each of these files.
+fn after_choosing(name: Str, choices: [(Str, Str)]) -> Memory {
+  var memory = Memory.empty()
+  for (file, column) in choices {
+    read = take_in(name, file)
+    given = [answers.Answer { field: :cost, column }]
+    memory.correct(read.supplier, answers.to_choices(read, given), none)
+  }
+
+  memory
+}
+
+test "an answer for a retail name covers next month's name, but no note" {
+  file = "Code,Price\nA1,4.50\n"
+  memory = after_choosing("Acme RRP 6 Jan 2027.csv", [(file, "Price")])
+  expect imported_codes(take_in("Acme RRP prices Q2 2027 v2.txt", file, memory)) == ["A1"]
+  expect imported_codes(take_in("Acme RRP.csv", "Retail price list\n{file}", memory)).is_empty()
+}
+
+test "a new retail note is excused only for a chosen column that says she pays it" {
+  table_alone = "Code,Cost,Price,RRP\nA1,4.00,5.00,6.00\n"
+  (column, note, is_settled) = each(
+    ("Cost", "Trade and retail prices", true),
+    ("Price", "Trade and retail prices", false),
+    ("Cost", "All prices include VAT", false),
+  )
+  memory = after_choosing("acme.csv", [("Retail orders welcome\n{table_alone}", column)])
+  expect (take_in("acme.csv", "{note}\n{table_alone}", memory).verdict is :settled(_)) == is_settled
+}
+
+test "an answer for a warning covers only the column that she chose then" {
+  table_alone = "Code,Net,Price\nA1,4.00,5.00\n"
+  (retail, taxed) = ("Retail list\n{table_alone}", "Inc VAT\n{table_alone}")
+  memory = after_choosing("acme.csv", [(retail, "Net"), (taxed, "Price")])
+  expect take_in("acme.csv", retail, memory).entries[0].cost_heading == "Net"
+  expect take_in("acme.csv", taxed, memory).entries[0].cost_heading == "Price"
+  expect take_in("acme.csv", "Inc VAT\n{retail}", memory).verdict is :in_doubt(_)
+}
