@@ -5,8 +5,6 @@ Each of these was tried, and gives no warning today.
 1. Should whole numbers under an unknown heading be a rival to a price with decimals? With `Price` 6.50
    beside `Yours` 4, she's asked at most about the pack size, and `Price` is imported. Asking would
    add a question for most columns of counts.
-4. Should she be asked again when a note about retail prices changes? An answer given for `Retail
-   orders welcome` also covers a later `Retail price list`. Asking would mean saving the note's words.
 6. Should the check for a lost comma be stricter? It lets through 45 among costs of 0,42, and 450 in a
    file where at most half of the costs have decimals. A stricter one would hold more real whole costs.
 7. Should a row's own words, as `RRP` in a `Type` column, or a second table whose headings are all in
@@ -25,6 +23,7 @@ Each of these was tried, and gives no warning today.
 7. Nothing is imported from, or remembered for, a file whose name is only dates, versions and words
    for a price list.
 8. No cost comes through from a file whose note says that its prices are in pence or cents.
+9. My answer about the cost never covers a retail or VAT warning that I haven't answered for.
 
 ## Other rules
 ### Files
@@ -103,7 +102,12 @@ Each of these was tried, and gives no warning today.
   the rows that depend on it.
 - A chosen column is known by its heading, so it may move. Without a heading of its own, it's known
   by its place, and by how its prices rank among the other columns'.
-- She's asked again if that column goes, or if a new candidate or a note about retail appears.
+- She's asked again if that column goes, if a new candidate appears, or if a note about retail appears
+  where there was none.
+- She's also asked again if a note would raise the question about retail or VAT, unless she has chosen
+  that column in a file with the same note. Capitals, accents, punctuation, numbers and months' names
+  don't make a note new. An answer that was saved without its notes covers none, nor a retail name.
+- Files with different warnings keep their own answers, as do files with different candidates.
 - A remembered decimal mark is ignored for a file in which any cost plainly has the other mark, as
   `4,50` and `9,-` do. If no cost shows a mark, the other columns that are headed as prices count. If a
   file has both, its costs with two readings are set aside, and no answer releases them.

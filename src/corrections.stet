@@ -2,9 +2,11 @@
 import json { Json }
 import ./columns { Field }
 import ./money { Mark }
+import ./notes { Warnings }
 
 // What there was to choose from. Columns are named by their keys, so they may change places.
-pub data Offer { candidates: List<Text>, has_retail_note: Bool }
+// An offer that an earlier version saved has no `warnings`, even if it `has_retail_note`.
+pub data Offer { candidates: List<Text>, has_retail_note: Bool, warnings: Warnings = Warnings {} }
 
 // `column` is none if she said that the file doesn't have the field.
 pub data Choice { field: Field, column: Text?, offer: Offer }
@@ -54,17 +56,25 @@ pub fn Memory.forget(edit self, supplier: Str) -> Bool {
   @suppliers.swap_remove(supplier) is not none
 }
 
-// A choice among other columns is kept, since a supplier may send files of two kinds.
+// A choice among other columns, or under other warnings, is kept, since a supplier may send files
+// of two kinds.
 fn Choice.replaces(self, earlier: Choice) -> Bool {
   if earlier.field == @field {
-    @offer.includes(earlier.offer)
+    @offer.includes_with_warnings(earlier.offer)
   } else {
     @column is not none and earlier.column == @column
   }
 }
 
 // `keys` are all of a file's columns, and `offer` is what the buyer would be asked about it now.
-pub fn Corrections.recall(self, field: Field, keys: [Text], offer: Offer) -> Recall {
+// `excused` are the columns that a retail warning isn't about.
+pub fn Corrections.recall(
+  self,
+  field: Field,
+  keys: [Text],
+  offer: Offer,
+  excused: [Text] = [],
+) -> Recall {
   // A choice is used only if she'd seen every candidate that there is now.
   claim if result is :chosen(some(at)) {
     at < keys.size and any choice in @choices {
@@ -75,12 +85,25 @@ pub fn Corrections.recall(self, field: Field, keys: [Text], offer: Offer) -> Rec
   if not @choices.any(choice => choice.field == field) { return :never_asked }
 
   // A choice that was made from exactly this offer comes before a later one from a wider offer.
-  choice = @choices.last_where(
-    each => each.applies(field, keys, offer) and offer.includes(each.offer)
-  )
-    else @choices.last_where(each => each.applies(field, keys, offer))
+  usable = @choices.filter(each => {
+    each.applies(field, keys, offer) and @has_heeded(offer.warnings, each.column, excused)
+  })
+
+  choice = usable.last_where(each => offer.includes_with_warnings(each.offer))
+    else usable.last()
     else return :outdated
   :chosen(if choice.column is some(key) { keys.find(key) } else { none })
+}
+
+// Whether she has chosen this column as her cost under each of the warnings that could be about it.
+fn Corrections.has_heeded(self, warnings: Warnings, column: Text?, excused: [Text]) -> Bool {
+  key = column else return true
+  answers = @choices.filter(choice => choice.field == :cost and choice.column == key)
+  warnings.vat.all(words => answers.any(answer => answer.offer.warnings.vat.has(words)))
+    and (excused.has(key)
+      or warnings.retail.all(
+        words => answers.any(answer => answer.offer.warnings.retail.has(words))
+      ))
 }
 
 fn Choice.applies(self, field: Field, keys: [Text], offer: Offer) -> Bool {
@@ -91,4 +114,10 @@ fn Choice.applies(self, field: Field, keys: [Text], offer: Offer) -> Bool {
 pub fn Offer.includes(self, other: Offer) -> Bool {
   other.candidates.all(key => @candidates.has(key))
     and (@has_retail_note or not other.has_retail_note)
+}
+
+fn Offer.includes_with_warnings(self, other: Offer) -> Bool {
+  @includes(other)
+    and @warnings.retail.has_all(other.warnings.retail)
+    and @warnings.vat.has_all(other.warnings.vat)
 }

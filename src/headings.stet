@@ -175,6 +175,8 @@ pub fn is_month(word: Str) -> Bool { kind_of(word) == :month }
 
 pub fn is_year(word: Str) -> Bool { word.to_u64() is some(year) and 2000 <= year <= 2099 }
 
+pub fn is_ordinal_ending(word: Str) -> Bool { word is "st" | "nd" | "rd" | "th" }
+
 fn kind_of(word: Str) -> Kind? {
   if is_year(word) { :filler } else { vocabulary.get(word) }
 }

@@ -126,7 +126,7 @@ fn interpret(file: Str, supplier: Str, read: Sheet, known: Corrections) -> Intak
 
   all = columns.describe_all(read.layout.headings, read.body())
   all_notes = read.notes()
-  warnings = notes.warnings_in(file, all_notes)
+  warnings = notes.warnings_in(file, supplier, all_notes)
   verdict = mapping.decide(all, warnings, known)
   (fates, cost_heading) = match verdict {
     :settled(chosen) => {

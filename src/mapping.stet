@@ -91,7 +91,7 @@ pub fn decide(all: [Column], warnings: Warnings, known: Corrections) -> Verdict 
   // **Her choices are used.** If one no longer applies, the file isn't settled without it.
   claim if result is :settled(mapping) {
     every field: Field {
-      match known.recall(field, all.map(column => column.key), offer(field, all, warnings)) {
+      match recall_for(field, all, warnings, known) {
         :chosen(column) => mapping.column_for(field) == column
         :outdated => false
         :never_asked => true
@@ -101,8 +101,7 @@ pub fn decide(all: [Column], warnings: Warnings, known: Corrections) -> Verdict 
 
   claim if result is :in_doubt(doubts) { not doubts.is_empty() }
 
-  keys = all.map(column => column.key)
-  recalls = Field.all.map(field => known.recall(field, keys, offer(field, all, warnings)))
+  recalls = Field.all.map(field => recall_for(field, all, warnings, known))
   picks = assignment.solve(Field.all.map(field => gains_for(field, all, recalls)))
   cost = decide_cost(all, picks[Int(Field.cost)], warnings, known)
   decisions = Field.all.map(field => {
@@ -131,6 +130,11 @@ pub fn decide(all: [Column], warnings: Warnings, known: Corrections) -> Verdict 
   })
 }
 
+fn recall_for(field: Field, all: [Column], warnings: Warnings, known: Corrections) -> Recall {
+  excused = all.filter(column => is_excused(column, all)).map(column => column.key)
+  known.recall(field, all.map(column => column.key), offer(field, all, warnings), excused)
+}
+
 fn Decision.column(self) -> Size? {
   if self is :use(column) { column } else { none }
 }
@@ -153,7 +157,7 @@ fn decide_cost(all: [Column], pick: Pick?, warnings: Warnings, known: Correction
       or any choice in known.choices { choice.field == :cost and choice.column == all[cost].key }
   }
 
-  claim match known.recall(:cost, all.map(column => column.key), offer(:cost, all, warnings)) {
+  claim match recall_for(:cost, all, warnings, known) {
     :chosen(column) => result == :use(column)
     :outdated => result is :ask(_)
     :never_asked => true
@@ -161,7 +165,7 @@ fn decide_cost(all: [Column], pick: Pick?, warnings: Warnings, known: Correction
 
   // Once she has chosen, the scores are never trusted again: the only price that's left may be one
   // that she turned down.
-  match known.recall(:cost, all.map(column => column.key), offer(:cost, all, warnings)) {
+  match recall_for(:cost, all, warnings, known) {
     :chosen(column) => return :use(column)
     :outdated => return :ask(:changed)
     :never_asked => {}
@@ -255,6 +259,7 @@ pub fn offer(field: Field, all: [Column], warnings: Warnings) -> Offer {
   Offer {
     candidates: all.filter(column => is_candidate(field, column, all)).map(column => column.key),
     has_retail_note: not warnings.retail.is_empty() and field is :cost,
+    warnings: if field is :cost { warnings } else { Warnings {} },
   }
 }
 

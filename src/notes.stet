@@ -1,4 +1,6 @@
 // Reads what a file's notes say about its prices.
+import text_search
+import unicode
 import ./headings
 
 const pence_phrases = ["in pence", "in cents"]
@@ -11,22 +13,46 @@ const vat_phrases = [
 // A row that's neither the table's headings nor an item. `text` is as it was written.
 pub data Note { text: Text, cells: List<Text> }
 
-// The notes that speak of retail prices, and those that say that prices include VAT.
+// The wordings of the notes that speak of retail prices, and of those that say that VAT is
+// included.
 pub data Warnings { retail: Set<Text> = Set(), vat: Set<Text> = Set() }
 
 // A file's name counts as a note about retail prices.
-pub fn warnings_in(file: Str, all: [Note]) -> Warnings {
+pub fn warnings_in(file: Str, supplier: Str, all: [Note]) -> Warnings {
   var found = Warnings {}
-  if headings.speaks_of_retail(file) { found.retail.add(file) }
+  if headings.speaks_of_retail(file) {
+    // The supplier's part of the name stays the same from one file to the next.
+    found.retail.add(wording(if headings.speaks_of_retail(supplier) { supplier } else { file }))
+  }
+
   for note in all {
     if headings.speaks_of_retail(note.text) {
-      found.retail.add(note.text)
-    } else if has_phrase(note.text, vat_phrases) and not has_phrase(note.text, ["not"]) {
-      found.vat.add(note.text)
+      found.retail.add(wording(note.text))
+    } else if says_vat_is_included(note.text) {
+      found.vat.add(wording(note.text))
     }
   }
 
   found
+}
+
+fn says_vat_is_included(text: Str) -> Bool {
+  has_phrase(text, vat_phrases) and not has_phrase(text, ["not"])
+}
+
+// What an answer knows a note by: its letters, less any month's name or the "rd" of "3rd". Spaces
+// go too, so that "R.R.P." is the same as "RRP".
+fn wording(text: Str) -> Text {
+  chars = text_search.fold(text).char_list()
+  var letters = "", follows_digit = false
+  for run in chars.chunks_by(char => unicode.is_letter(char)) {
+    word = Text.from_chars(run)
+    is_date = headings.is_month(word) or (follows_digit and headings.is_ordinal_ending(word))
+    if unicode.is_letter(run[0]) and not is_date { letters.add(word) }
+    follows_digit = run[run.size - 1].is_digit()
+  }
+
+  letters
 }
 
 // An item has one price, so the plural marks a remark such as "All prices in pence".

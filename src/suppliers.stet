@@ -69,7 +69,7 @@ fn names_nobody(words: [Text]) -> Bool {
     is_filler = is_noise(piece)
       or is_small_number(piece)
       or is_run_together_date(piece)
-      or (is_ordinal_ending(piece) and at > 0 and is_small_number(pieces[at - 1]))
+      or (headings.is_ordinal_ending(piece) and at > 0 and is_small_number(pieces[at - 1]))
       or (piece is "v" | "ver" | "version" | "rev" and pieces.get(at + 1)?.to_u64() is not none)
       or (piece == "q" and is_dated_quarter(pieces, at))
     if not is_filler { return false }
@@ -95,7 +95,7 @@ fn pieces_of(word: Str) -> List<Text> {
 fn starts_with_date(pieces: [Text]) -> Bool {
   match pieces {
     [day, month, ..] if starts_with_month(month) => is_day(day)
-    [_, ending, month, ..] if is_ordinal_ending(ending) => starts_with_month(month)
+    [_, ending, month, ..] if headings.is_ordinal_ending(ending) => starts_with_month(month)
     [_, month, year, ..] if is_small_number(month) and is_any_year(year) => true
     [month, year, ..] if headings.is_year(year) => is_month_number(month)
     [day, month, ..] => is_two_digits(day) and is_month_number(month)
@@ -177,10 +177,12 @@ fn is_other_date(parts: [Text], word_count: Size, file_name: Str) -> Bool {
     // The 21 of "Jan27 21 Club" isn't a year.
     [month, day, year] if headings.is_month(month) and is_day(day) =>
       headings.is_year(year) or (is_two_digits(year) and word_count == 3)
-    [day, ending, month, year] if is_day(day) and is_ordinal_ending(ending) =>
+    [day, ending, month, year] if is_day(day) and headings.is_ordinal_ending(ending) =>
       headings.is_month(month) and is_any_year(year)
-    [month, day, ending, year] =>
-      headings.is_month(month) and is_day(day) and is_ordinal_ending(ending) and is_any_year(year)
+    [month, day, ending, year] => headings.is_month(month)
+      and is_day(day)
+      and headings.is_ordinal_ending(ending)
+      and is_any_year(year)
     ["q", quarter, year] => is_quarter(quarter) and is_any_year(year)
     [year, "q", quarter] => headings.is_year(year) and is_quarter(quarter)
     // The gaps have to be alike, since the 1 of "Depot 1 01-2027" isn't a day.
@@ -207,7 +209,7 @@ spec fn may_be_dropped(word: Text) -> Bool {
     is_small_number(part)
       or headings.is_year(part)
       or headings.is_month(part)
-      or is_ordinal_ending(part)
+      or headings.is_ordinal_ending(part)
       or part == "q"
   }
 }
@@ -239,8 +241,6 @@ fn is_quarter(word: Str) -> Bool { word.size == 1 and word.to_u64() is some(1..=
 fn is_day(word: Str) -> Bool { is_small_number(word) and word.to_u64() is some(1..=31) }
 
 fn is_month_number(word: Str) -> Bool { word.size == 2 and word.to_u64() is some(1..=12) }
-
-fn is_ordinal_ending(word: Str) -> Bool { word is "st" | "nd" | "rd" | "th" }
 
 fn is_two_digits(word: Str) -> Bool { word.size == 2 and word.to_u64() is not none }
 
