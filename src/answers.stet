@@ -22,6 +22,13 @@ pub fn to_choices(file: Intake, answers: [Answer]) -> List<Choice> {
     }
   }
 
+  // **An answer about the cost records that file's warnings,** and no others.
+  claim if succeeds {
+    every choice in result {
+      choice.field != :cost or choice.offer.warnings == file.warnings
+    }
+  }
+
   var choices = List<Choice>()
   for answer in answers {
     key = find_column(file.columns, answer).map(at => file.columns[at].key)

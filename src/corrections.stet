@@ -66,6 +66,27 @@ fn Choice.replaces(self, earlier: Choice) -> Bool {
   }
 }
 
+// Whether, for each warning, she once chose `column` as her cost in a file that had it.
+pub spec fn Corrections.answers_for(
+  self,
+  column: Text,
+  warnings: Warnings,
+  is_excused: Bool,
+) -> Bool {
+  (every words in warnings.vat {
+    any choice in @choices {
+      choice.field == :cost and choice.column == column and choice.offer.warnings.vat.has(words)
+    }
+  })
+    and (is_excused or every words in warnings.retail {
+      any choice in @choices {
+        choice.field == :cost
+          and choice.column == column
+          and choice.offer.warnings.retail.has(words)
+      }
+    })
+}
+
 // `keys` are all of a file's columns, and `offer` is what the buyer would be asked about it now.
 // `excused` are the columns that a retail warning isn't about.
 pub fn Corrections.recall(
@@ -82,11 +103,17 @@ pub fn Corrections.recall(
     }
   }
 
+  claim if result is :chosen(some(at)) {
+    @answers_for(keys[at], offer.warnings, excused.has(keys[at]))
+  }
+
   if not @choices.any(choice => choice.field == field) { return :never_asked }
 
   // A choice that was made from exactly this offer comes before a later one from a wider offer.
   usable = @choices.filter(each => {
-    each.applies(field, keys, offer) and @has_heeded(offer.warnings, each.column, excused)
+    if not each.applies(field, keys, offer) { return false }
+    key = each.column else return true
+    @has_heeded(key, offer.warnings, excused.has(key))
   })
 
   choice = usable.last_where(each => offer.includes_with_warnings(each.offer))
@@ -96,15 +123,21 @@ pub fn Corrections.recall(
 }
 
 // Whether she has chosen this column as her cost under each of the warnings that could be about it.
-fn Corrections.has_heeded(self, warnings: Warnings, column: Text?, excused: [Text]) -> Bool {
-  key = column else return true
-  answers = @choices.filter(choice => choice.field == :cost and choice.column == key)
-  warnings.vat.all(words => answers.any(answer => answer.offer.warnings.vat.has(words)))
-    and (excused.has(key)
-      or warnings.retail.all(
-        words => answers.any(answer => answer.offer.warnings.retail.has(words))
-      ))
+fn Corrections.has_heeded(self, column: Str, warnings: Warnings, is_excused: Bool) -> Bool {
+  claim if result { @answers_for(column, warnings, is_excused) }
+
+  has_heeded_vat = warnings.vat.all(words => {
+    @choices.any(each => each.is_cost(column) and each.offer.warnings.vat.has(words))
+  })
+
+  has_heeded_retail = warnings.retail.all(words => {
+    @choices.any(each => each.is_cost(column) and each.offer.warnings.retail.has(words))
+  })
+
+  has_heeded_vat and (has_heeded_retail or is_excused)
 }
+
+fn Choice.is_cost(self, column: Str) -> Bool { @field == :cost and @column == column }
 
 fn Choice.applies(self, field: Field, keys: [Text], offer: Offer) -> Bool {
   has_column = if @column is some(key) { keys.has(key) } else { not field.is_required }

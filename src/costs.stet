@@ -43,6 +43,7 @@ pub fn Reader.new(
   has_pence_note: Bool = false,
 ) -> Reader {
   claim result.at == at and result.is_comma_separated == (separator == ",")
+  claim result.has_pence_note == has_pence_note
   claim result.known_mark is none or result.known_mark == stated_mark
 
   var marks = marks_in(body, [at])
@@ -71,6 +72,8 @@ pub fn Reader.read(self, cells: [Text]) -> Cost fails Problem {
   claim if succeeds and @is_comma_separated and is_half_a_price(cells, @at) {
     @known_mark == :point
   }
+
+  claim if @has_pence_note { fails }
 
   cell = cells[@at]
   if cell.is_empty() { fail Problem.blank }

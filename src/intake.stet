@@ -83,6 +83,13 @@ fn interpret(file: Str, supplier: Str, read: Sheet, known: Corrections) -> Intak
     }
   }
 
+  // **No cost comes through from a file whose note says that its prices are in pence or cents.**
+  claim if result.verdict is :settled(chosen) and read.notes() returns found {
+    if found.any(note => note.says_pence(chosen.cost)) {
+      every entry in result.entries { entry.fate is :set_aside(_) }
+    }
+  }
+
   // **Half of an unquoted 0,45 is never a cost,** unless she said that the supplier uses points.
   claim if result.verdict is :settled(chosen) and read.dialect.separator == "," {
     every at, entry in result.entries {
@@ -118,6 +125,10 @@ fn interpret(file: Str, supplier: Str, read: Sheet, known: Corrections) -> Intak
   // The claims of `decide` hold for this file's columns.
   claim if columns.describe_all(read.layout.headings, read.body()) returns described {
     result.columns == described
+  }
+
+  claim if notes.warnings_in(file, supplier, read.notes()) returns found {
+    result.warnings == found
   }
 
   claim if mapping.decide(result.columns, result.warnings, known) returns decided {

@@ -94,6 +94,10 @@ pub fn read_all(
     }
   }
 
+  claim if has_pence_note {
+    every fate in result { fate is :set_aside(_) }
+  }
+
   separator = sheet.dialect.separator
   prices =
     List.filled_by(all.size, at => Size(at)).filter(at => all[at].heading.meaning.is_a_price())
@@ -149,6 +153,8 @@ fn read_row(cells: [Text], mapping: Mapping, reader: Reader) -> Fate {
   claim if result is :imported(item) and reader.at == mapping.cost {
     is_read_from(item, cells, mapping, reader.known_mark)
   }
+
+  claim if reader.has_pence_note { result is :set_aside(_) }
 
   code = cell_at(cells, mapping.code)
   if code.is_empty() { return :set_aside(:no_code) }

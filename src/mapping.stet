@@ -60,6 +60,12 @@ pub spec fn preferred(known: Corrections, cost: Column, rival: Column) -> Bool {
   }
 }
 
+// Whether the column with this key is headed as what she pays, beside one that's headed as retail.
+spec fn escapes_retail_warning(key: Text, all: [Column]) -> Bool {
+  (any column in all { column.key == key and column.heading.meaning is :cost })
+    and any column in all { column.is_retail_price() }
+}
+
 pub fn decide(all: [Column], warnings: Warnings, known: Corrections) -> Verdict {
   // **If two columns could both be the cost, the buyer is asked,** unless she's already chosen
   // between those two.
@@ -86,6 +92,15 @@ pub fn decide(all: [Column], warnings: Warnings, known: Corrections) -> Verdict 
       or any choice in known.choices {
         choice.field == :cost and choice.column == all[mapping.cost].key
       }
+  }
+
+  // **Her answer never covers a warning that she hasn't answered for,** and nor do the scores.
+  claim if result is :settled(mapping) {
+    known.answers_for(
+      all[mapping.cost].key,
+      warnings,
+      escapes_retail_warning(all[mapping.cost].key, all),
+    )
   }
 
   // **Her choices are used.** If one no longer applies, the file isn't settled without it.
@@ -155,6 +170,10 @@ fn decide_cost(all: [Column], pick: Pick?, warnings: Warnings, known: Correction
   claim if result is :use(some(cost)) and not warnings.retail.is_empty() {
     (all[cost].heading.meaning is :cost and any column in all { column.is_retail_price() })
       or any choice in known.choices { choice.field == :cost and choice.column == all[cost].key }
+  }
+
+  claim if result is :use(some(cost)) {
+    known.answers_for(all[cost].key, warnings, escapes_retail_warning(all[cost].key, all))
   }
 
   claim match recall_for(:cost, all, warnings, known) {

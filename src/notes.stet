@@ -19,6 +19,16 @@ pub data Warnings { retail: Set<Text> = Set(), vat: Set<Text> = Set() }
 
 // A file's name counts as a note about retail prices.
 pub fn warnings_in(file: Str, supplier: Str, all: [Note]) -> Warnings {
+  // No warning is left out.
+  claim if headings.speaks_of_retail(file) { not result.retail.is_empty() }
+  claim every note in all {
+    if headings.speaks_of_retail(note.text) {
+      result.retail.has(wording(note.text))
+    } else {
+      not says_vat_is_included(note.text) or result.vat.has(wording(note.text))
+    }
+  }
+
   var found = Warnings {}
   if headings.speaks_of_retail(file) {
     // The supplier's part of the name stays the same from one file to the next.
