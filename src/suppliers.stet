@@ -103,8 +103,9 @@ fn starts_with_date(pieces: [Text]) -> Bool {
   }
 }
 
+// A number before a bracket isn't the day, as in "12 (Jan 2027)".
 fn starts_with_month(piece: Str) -> Bool {
-  date_parts(piece).first() is some(part) and headings.is_month(part)
+  not piece.starts_with("(") and date_parts(piece).first() is some(part) and headings.is_month(part)
 }
 
 // Whether the "q" at `at` is in "Q1 2027" or "2027 Q1". Without a year, Q1 may be a supplier.
@@ -297,6 +298,7 @@ test "a supplier may be named by a number, or by a word that's like filler" {
     ("7-11.csv", "7 11"),
     ("24 2027-01.csv", "24"),
     ("42 Jan 2027.csv", "42"),
+    ("12 (Jan 2027).csv", "12"),
     ("1st prices.csv", "1st"),
     ("TH prices.csv", "th"),
     ("V prices.csv", "v"),
