@@ -1,14 +1,12 @@
 # Notes
 
 ## Open questions about the spec
-Each of these was tried, and gives no warning today.
-1. Should whole numbers under an unknown heading be a rival to a price with decimals? With `Price` 6.50
-   beside `Yours` 4, she's asked at most about the pack size, and `Price` is imported. Asking would
-   add a question for most columns of counts.
-6. Should the check for a lost comma be stricter? It lets through 45 among costs of 0,42, and 450 in a
-   file where at most half of the costs have decimals. A stricter one would hold more real whole costs.
-7. Should a row's own words, as `RRP` in a `Type` column, or a second table whose headings are all in
-   unknown words, be noticed? Those rows are imported as items, as is a charge such as `Carriage,,7.50`.
+1. Should a file's name count as a note about pence or VAT? It counts only for retail, so
+   `Acme inc VAT.csv` and `Acme in pence.csv` give no warning.
+2. Should "in pence" count when it's said of something else? `Deposit in pence` in a note stops every
+   cost, and only editing the file releases them.
+3. Should a first retail note reopen an answer, even if `Cost` beside `RRP` excuses it? It does, once,
+   though a file that she never answered about isn't asked about.
 
 ## Rules that must always hold
 1. If two columns could both be my cost, I'm asked, whatever other words are in their headings, and
@@ -30,8 +28,9 @@ Each of these was tried, and gives no warning today.
 - Every file directly in the folder is read, apart from those whose names start with a dot. A
   workbook, a PDF, a subfolder or a file with no table is set aside whole, with a question.
 - In a name with no supplier in it, a date may be written as in `6 Jan 2027`, `6-1-27`, `060127`,
-  `Q1 2027` or `Jan2027`, and a number of one or two digits is a version or a copy, as in `Price list 2`. Any other
-  number is taken for a supplier, and so is one that starts the name and isn't a date, as in `7-11`.
+  `Q1 2027` or `Jan2027`, and a number of one or two digits is a version or a copy, as in
+  `Price list 2`. Any other number is taken for a supplier, and so is one that starts the name and
+  isn't a date, as in `7-11`.
 - A date is dropped from either end of a supplier's name if it's written as in `2027-01`, `2027-01-06`,
   `20270106`, `6-1-27`, `06.01.2027`, `Jan 2027`, `Jan27`, `6th January 27`, `January 6, 2027`,
   `(6 Jan 2027)`, `Q1 2027` or `2027 Q1`. The numbers of `Acme 01-2027`, `Acme 202701` and `Acme 6 Jan`

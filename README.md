@@ -33,9 +33,8 @@ Paste the right one, and import again. You can also correct what it didn't ask a
 
 The fields are `--code`, `--description`, `--pack`, `--cost`, `--currency` and `--barcode`.
 Corrections are remembered for the supplier, which is the file's name without its date, so
-`Delmas 2027-02.csv` is `delmas` too. A number that could be part of the name stays, so rename
-`Delmas 6 Feb 2027.csv`, which is `delmas 6`. Corrections are in
-`~/.local/share/pricelist/corrections.json`, or under `$XDG_DATA_HOME` if that's set.
+`Delmas 2027-02.csv`, `Delmas 6 Feb 2027.csv` and `Q1 2027 Delmas.csv` are `delmas` too. Corrections
+are in `~/.local/share/pricelist/corrections.json`, or under `$XDG_DATA_HOME` if that's set.
 
 A name that has only dates, versions, copy numbers and words for a price list, such as
 `Price list (1).csv`, doesn't say who sent the file. It's set aside, and can't be corrected, until you
@@ -56,8 +55,25 @@ It exits with 0 if there are no questions, 1 if there are some, and 2 if it coul
   no other column could be it. A column with even one amount is a rival unless its whole heading
   plainly names something else, as `RRP inc VAT`, `Net Weight (kg)` and `Discount %` do.
   `RRP less 30%`, `Per Kg` and `Buying Group` don't.
+- **Notes.** A note counts wherever it stands. One that says prices are in pence or cents sets every
+  cost aside, whatever you've answered. One that says they include VAT, or speaks of retail, raises the
+  question about the cost. Retail is excused only by a heading such as `Cost` or `Trade price`, beside a
+  retail column. Your answer covers the notes that were in that file, so a new warning is asked about.
 - **The decimal mark.** `12,50` and `1.234,50` have one reading. `1,250` has two, so it waits until
   you've given that supplier's mark.
+
+## Limits
+Each of these can put a wrong cost in the list, with no question.
+- **Notes in other words aren't understood,** such as `Prices in p`, `VAT is included` or
+  `inkl. MwSt`. A file's name is read for retail, but not for pence or VAT.
+- **Whole numbers under an unknown heading** aren't a rival to a price with decimals. With `Price` 6.50
+  beside `Yours` 4, you're asked at most about the pack size, and `Price` is imported.
+- **A lost comma** isn't always noticed. 45 comes through among costs of 0,42, and so does 450 in a file
+  where at most half of the costs have decimals.
+- **A row's own words,** as `RRP` in a `Type` column, aren't noticed, and nor is a second table whose
+  headings are all in unknown words. Those rows are imported as items, as is `Carriage,,7.50`.
+- **A number from 1 to 31 just before a month and year is the day,** so `Depot 6 Jan 2027` is `depot`,
+  and shares its answers with `Depot 7 Jan 2027`. Write `Depot 6 2027-01`.
 
 ## What's proved
 The proofs start from a file's cells, once they're split and their spaces are tidied, and end at the
@@ -68,7 +84,12 @@ found, so telling items from notes, headings and second tables is only tested.
   or a currency, in another column, unless that column's whole heading names something else or you've
   chosen between those two before. Unless you chose it, the cost's heading reads as a cost or a plain
   price, and has no word for retail. Which cells read as prices, what headings mean, rivals such as
-  `4.20/kg`, `4.20*` and whole numbers, and notes about retail are only tested.
+  `4.20/kg`, `4.20*` and whole numbers are only tested.
+- **Notes.** No cost comes through from a file in which a note was found to say pence or cents. A file
+  with a retail or VAT warning is settled only if, for each warning, you chose that column in a file
+  that had it, or else it's about retail, and the cost is headed as yours beside a retail column. An
+  answer records just its own file's warnings. Finding the notes, what their words mean, and which two
+  are the same note are only tested.
 - **Doubts.** Nothing is imported from a file whose columns are in doubt. Such a file raises a question,
   as does one that wasn't read, and the import then doesn't exit with 0. The questions' words and
   commands, and the questions about rows, are only tested.
@@ -92,9 +113,10 @@ found, so telling items from notes, headings and second tables is only tested.
   settled against a choice that applies. Finding the column that you named is only tested, and so is
   saving and loading the JSON.
 - **Names.** A name that gives no supplier imports nothing and saves nothing. One with only words such
-  as `prices`, `jan`, `2027` and `v2` gives none. Only such words and two-digit numbers are dropped from
-  any other. Splitting a name into words, which words those are, and refusing other forms such as
-  `6-1-27` are only tested.
+  as `prices`, `jan`, `2027` and `v2` gives none. Only such words, numbers of one or two digits, and
+  parts of a date such as `6th`, `Jan27` and `Q1` are dropped from any other. Splitting a name into
+  words, which words those are, which of them make a date, and refusing other forms such as `6-1-27`
+  are only tested.
 - **Your suppliers' files.** An import saves nothing but its three files, and those only after OUT was
   found to be outside the suppliers' folder. Refusing a link in OUT, or one that may lead there, is only
   tested.
