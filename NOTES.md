@@ -1,12 +1,12 @@
 # Notes
 
 ## Open questions about the spec
-1. Should a file's name count as a note about pence or VAT? It counts only for retail, so
-   `Acme inc VAT.csv` and `Acme in pence.csv` give no warning.
-2. Should "in pence" count when it's said of something else? `Deposit in pence` in a note stops every
-   cost, and only editing the file releases them.
-3. Should a first retail note reopen an answer, even if `Cost` beside `RRP` excuses it? It does, once,
-   though a file that she never answered about isn't asked about.
+1. Does `terms FILE` with no options count as giving that supplier terms? It does, so their other
+   kinds of file then wait for terms too.
+2. Should "in pence" or "inc VAT" in a file's name be dropped from the supplier's? It isn't, so
+   `Quay inc VAT.csv` is from `quay inc vat`, and has none of `quay`'s terms or answers.
+3. Under `--pence`, is a currency in the heading, or in a currency column, "beside" the price? Only
+   one in the price's own cell is, so 450 under `Price GBP` costs 4.50.
 
 ## Rules that must always hold
 1. If two columns could both be my cost, I'm asked, whatever other words are in their headings, and
@@ -20,8 +20,10 @@
 6. My suppliers' files are never changed.
 7. Nothing is imported from, or remembered for, a file whose name is only dates, versions and words
    for a price list.
-8. No cost comes through from a file whose note says that its prices are in pence or cents.
+8. A price that the file says is in pence never comes through as pounds.
 9. My answer about the cost never covers a retail or VAT warning that I haven't answered for.
+10. A cost is its own row's price, with exactly the terms that I gave for that supplier and kind of
+    file, each applied once. Without terms, it's as quoted.
 
 ## Other rules
 ### Files
@@ -66,16 +68,17 @@
 - A row with a code under the code's heading isn't a row of headings, unless it heads a price too.
 - An item needs a code and a cost. Its other fields are as the supplier wrote them, with the spaces
   tidied. A total, or a code such as `5.01E+12`, is set aside.
-- Rows with the same supplier, code and pack size are one item. If their costs agree, the first comes
-  through. If not, none does, even if one file is newer.
+- Rows with the same supplier, code and pack size are one item. If their costs agree after terms, the
+  first comes through. If not, none does, even if one file is newer.
 
 ### Costs
-- A cost stays as the supplier quotes it. Nothing is converted between packs, units or currencies.
-- A cost may have one of £, €, $, GBP, EUR, USD or CHF beside it. Anything else, such as `45p`,
-  `4.50/kg` or a minus sign, sets the row aside, as does a heading in pence or cents.
+- Only her terms change a price. Nothing else is converted between packs, units or currencies.
+- A price may have one of £, €, $, GBP, EUR, USD or CHF beside it. Anything else, such as `4.50/kg` or
+  a minus sign, sets the row aside. So do `45p` and a heading in pence or cents, without `--pence`.
+- A file's name counts as a note about retail, pence or VAT.
 - A note says that prices are in pence if it has the words "in pence" or "in cents", whatever they're
-  said of, or just `(p)`, pence or cents in the cost's column. No answer releases that file's costs.
-- A cost is rounded half up to four places, and has at most 14 digits before them.
+  said of, or just `(p)`, pence or cents in the cost's column. Only `--pence` releases that file.
+- A price is rounded half up to four places before any terms, and has at most 14 digits before them.
 - A cost with no mark at all is set aside if it's at least 100, and 20 times the median, in a column
   that mostly has decimals. Writing it as `450.00` lets it through.
 - In a comma-separated file, a cost that would make a decimal with the cell beside it, as in `6,12`,
@@ -85,8 +88,8 @@
   `Trade price` say so, but `Price`, `Unit price` and `Your price` don't.
 - A note says that VAT is included if it has inc, incl, include, includes, including or "inclusive of"
   just before "VAT", or included or inclusive just after it, and has neither "not" nor a word for
-  retail. The cost is then asked about, and comes through as quoted. Any other question about the cost
-  takes that one's place.
+  retail. The cost is then asked about, and VAT is taken off only by `--vat`. Any other question about
+  the cost takes that one's place.
 - A column holds amounts if even one of its cells is a number or a price, whatever is beside it, as in
   `4.20/kg`, `45p`, `4.20*` or `420 SEK`. So one `0.75` among the packs under `Size` raises the
   question. A measure such as `0.75L` isn't an amount, and nor is a number after two or more words.
@@ -95,6 +98,18 @@
   heading for a pack or an item, the prices must be whole, and the heading must be worded like a
   price or have an unknown word.
 - The question about the cost lists the plainly headed prices first.
+
+### Terms
+- A per is plain digits, so `1,000`, `12.0` and `12 x 400g` are bad. A percentage needs a digit on each
+  side of its point or comma, and may have a space before its `%`. `--discount 0.25` is 0.25%.
+- A number is never a column's place, so `--per 3` is for three items. A heading is matched whatever
+  its capitals, and is refused if two columns have it. If two have it later, the file waits for terms.
+- A price is checked before its terms, so a row with both a bad price and a bad figure has the price's
+  reason.
+- Under `--pence`, `450p`, `450P` and `450 p` are read and checked as `450` is. With or without terms,
+  they count as prices in finding the table.
+- Of the notes that decide a file's kind, only whether there is one counts, and not its words.
+- A file that waits for terms keeps the reasons for its notes, headings and misshapen rows.
 
 ### Corrections
 - A question about any column holds back the whole file. One about the decimal mark holds back only
