@@ -83,9 +83,9 @@ fn interpret(file: Str, supplier: Str, read: Sheet, known: Corrections) -> Intak
     }
   }
 
-  // **No cost comes through from a file whose note says that its prices are in pence or cents.**
+  // **No cost comes through from a file whose name or note says that its prices are in pence.**
   claim if result.verdict is :settled(chosen) and read.notes() returns found {
-    if found.any(note => note.says_pence(chosen.cost)) {
+    if notes.has_pence_note(file, found, chosen.cost) {
       every entry in result.entries { entry.fate is :set_aside(_) }
     }
   }
@@ -141,7 +141,7 @@ fn interpret(file: Str, supplier: Str, read: Sheet, known: Corrections) -> Intak
   verdict = mapping.decide(all, warnings, known)
   (fates, cost_heading) = match verdict {
     :settled(chosen) => {
-      has_pence_note = all_notes.any(note => note.says_pence(chosen.cost))
+      has_pence_note = notes.has_pence_note(file, all_notes, chosen.cost)
       (
         items.read_all(read, all, chosen, known.decimal_mark, has_pence_note),
         all[chosen.cost].title,

@@ -626,3 +626,27 @@ test "an answer for a warning covers only the column that she chose then" {
   expect take_in("acme.csv", taxed, memory).entries[0].cost_heading == "Price"
   expect take_in("acme.csv", "Inc VAT\n{retail}", memory).verdict is :in_doubt(_)
 }
+
+test "a file's name warns of pence or VAT just as a note in the same words does" {
+  (words, fate) = each<(Str, items.Reason?)>(
+    ("in pence", :cost(:noted_in_pence)),
+    ("(In_Cents)", :cost(:noted_in_pence)),
+    ("inc VAT", :waiting_for_columns),
+    ("VAT-inclusive", :waiting_for_columns),
+    ("ex VAT", none),
+    ("not inc VAT", none),
+    ("in Spence", none),
+  )
+  table_alone = "Code,Price\nA1,450\n"
+  (name, file) =
+    each(("Acme {words} 2027.csv", "{table_alone}"), ("Acme.csv", "{table_alone}{words}\n"))
+  found = take_in(name, file).entries[1].fate
+  expect (if found is :set_aside(reason) { reason } else { none }) == fate
+}
+
+test "an answer for a name with VAT covers next month's name, but no note" {
+  file = "Code,Price\nA1,4.50\n"
+  memory = after_choosing("Acme inc VAT 6 Jan 2027.csv", [(file, "Price")])
+  expect imported_codes(take_in("Acme inc VAT prices Q2 2027 v2.txt", file, memory)) == ["A1"]
+  expect imported_codes(take_in("Acme inc VAT.csv", "VAT included\n{file}", memory)).is_empty()
+}

@@ -545,3 +545,26 @@ test "an answer that an earlier version saved doesn't cover a warning" with scen
     expect run_command("import in out").exit_code == 0 and costs_from("acme") == ["4.50"]
   })
 }
+
+test "a file's name counts as a note about pence or VAT" with scenarios {
+  with_tool(() => {
+    write_file("new/Quay inc VAT.csv", "Code,Description,Price\nQ1,Beans,5.40\n")
+    write_file("new/Reed in pence.csv", "Code,Description,Price\nR1,Beans,450\n")
+    write_file("new/Shaw ex VAT.csv", "Code,Description,Price\nS1,Beans,4.50\n")
+    result = run_command("import new out")
+    expect result.exit_code == 1
+    expect result.stdout.lines() == [
+      "Quay inc VAT.csv: 0 imported, 1 set aside",
+      "Reed in pence.csv: 0 imported, 1 set aside",
+      usual_columns,
+      "Shaw ex VAT.csv: 1 imported, 0 set aside",
+      usual_columns,
+      "",
+      "1. Quay inc VAT.csv: Which column is the cost? A note in it says that prices include VAT.",
+      `   "Price": 5.40`,
+      "       pricelist correct 'new/Quay inc VAT.csv' --cost Price",
+      "",
+      "2. Reed in pence.csv: No row came through. Can you see why in set-aside.csv?",
+    ]
+  })
+}

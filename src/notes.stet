@@ -17,10 +17,15 @@ pub data Note { text: Text, cells: List<Text> }
 // included.
 pub data Warnings { retail: Set<Text> = Set(), vat: Set<Text> = Set() }
 
-// A file's name counts as a note about retail prices.
+// A file's name counts as a note.
 pub fn warnings_in(file: Str, supplier: Str, all: [Note]) -> Warnings {
   // No warning is left out.
-  claim if headings.speaks_of_retail(file) { not result.retail.is_empty() }
+  claim if headings.speaks_of_retail(file) {
+    not result.retail.is_empty()
+  } else {
+    not says_vat_is_included(file) or not result.vat.is_empty()
+  }
+
   claim every note in all {
     if headings.speaks_of_retail(note.text) {
       result.retail.has(wording(note.text))
@@ -29,10 +34,12 @@ pub fn warnings_in(file: Str, supplier: Str, all: [Note]) -> Warnings {
     }
   }
 
+  // The supplier's part of the name stays the same from one file to the next.
   var found = Warnings {}
   if headings.speaks_of_retail(file) {
-    // The supplier's part of the name stays the same from one file to the next.
     found.retail.add(wording(if headings.speaks_of_retail(supplier) { supplier } else { file }))
+  } else if says_vat_is_included(file) {
+    found.vat.add(wording(if says_vat_is_included(supplier) { supplier } else { file }))
   }
 
   for note in all {
@@ -71,8 +78,14 @@ pub fn is_about_prices(cell: Str) -> Bool {
   lower.contains("prices") or lower.contains("costs")
 }
 
+// Whether the file's name or one of its notes says that the prices in the column `cost` are in
+// pence.
+pub fn has_pence_note(file: Str, all: [Note], cost: Size) -> Bool {
+  has_phrase(file, pence_phrases) or all.any(note => note.says_pence(cost))
+}
+
 // Whether it says "in pence" or "in cents", or has just that unit in the column `cost`.
-pub fn Note.says_pence(self, cost: Size) -> Bool {
+fn Note.says_pence(self, cost: Size) -> Bool {
   has_phrase(@text, pence_phrases) or (@cells.get(cost) is some(cell) and is_pence_unit(cell))
 }
 
