@@ -3,6 +3,7 @@ import json { Json }
 import ./columns { Field }
 import ./money { Mark }
 import ./notes { Warnings }
+import ./terms { Kind, Terms }
 
 // What there was to choose from. Columns are named by their keys, so they may change places.
 // An offer that an earlier version saved has no `warnings`, even if it `has_retail_note`.
@@ -12,7 +13,11 @@ pub data Offer { candidates: List<Text>, has_retail_note: Bool, warnings: Warnin
 pub data Choice { field: Field, column: Text?, offer: Offer }
 
 // The latest choice is last.
-pub data Corrections { choices: List<Choice> = [], decimal_mark: Mark? = none }
+pub data Corrections {
+  choices: List<Choice> = [],
+  decimal_mark: Mark? = none,
+  terms: Map<Kind, Terms> = Map(),
+}
 
 pub type Memory { pub readonly suppliers: Map<Text, Corrections> = Map() }
 pub Memory is Json { is_saved = true }
@@ -43,6 +48,17 @@ pub fn Memory.correct(edit self, supplier: Str, choices: [Choice], decimal_mark:
   }
 
   if decimal_mark is not none { known.decimal_mark = decimal_mark }
+}
+
+pub fn Memory.set_terms(edit self, supplier: Str, kind: Kind, given: Terms) {
+  @suppliers.get_or_insert(supplier, Corrections {}).terms[kind] = given
+}
+
+// The terms for a file of this kind, whose columns have these keys. Returns none if it has to wait.
+pub fn Corrections.terms_for(self, kind: Kind, keys: [Text]) -> Terms? {
+  if @terms.is_empty() { return Terms {} }
+  given = try @terms.get(kind)
+  if given.fit(keys) { given } else { none }
 }
 
 // Returns false if nothing was remembered.

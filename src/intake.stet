@@ -9,6 +9,7 @@ import ./mapping { Verdict }
 import ./notes { Warnings }
 import ./sheet { Sheet }
 import ./suppliers
+import ./terms { Kind }
 
 // One row of one file. It covers lines[start..end], which `text` repeats.
 pub data Entry {
@@ -27,7 +28,16 @@ pub data Intake {
   columns: List<Column>,
   warnings: Warnings,
   verdict: Verdict,
+  kind: Kind?,  // It's none until the columns are settled.
+  awaits_terms: Bool,
   entries: List<Entry>,
+}
+
+data Outcome {
+  fates: List<Fate>,
+  cost_heading: Text = "",
+  kind: Kind? = none,
+  awaits_terms: Bool = false,
 }
 
 pub fn take_in(file: Str, contents: [u8], memory: Memory = Memory.empty()) -> Intake {
@@ -139,15 +149,26 @@ fn interpret(file: Str, supplier: Str, read: Sheet, known: Corrections) -> Intak
   all_notes = read.notes()
   warnings = notes.warnings_in(file, supplier, all_notes)
   verdict = mapping.decide(all, warnings, known)
-  (fates, cost_heading) = match verdict {
+  Outcome { fates, cost_heading, kind, awaits_terms } = match verdict {
     :settled(chosen) => {
+      cost = all[chosen.cost]
       has_pence_note = notes.has_pence_note(file, all_notes, chosen.cost)
-      (
-        items.read_all(read, all, chosen, known.decimal_mark, has_pence_note),
-        all[chosen.cost].title,
-      )
+      its_kind = Kind { cost: cost.key, has_pence_note, has_vat_note: not warnings.vat.is_empty() }
+      its_terms = known.terms_for(its_kind, all.map(column => column.key))
+      its_fates = if its_terms is some(given) {
+        items.read_all(read, all, chosen, known.decimal_mark, has_pence_note, given)
+      } else {
+        items.hold_all(read, :waiting_for_terms)
+      }
+
+      Outcome {
+        fates: its_fates,
+        cost_heading: cost.title,
+        kind: its_kind,
+        awaits_terms: its_terms is none,
+      }
     }
-    :in_doubt(_) => (items.hold_all(read), "")
+    :in_doubt(_) => Outcome { fates: items.hold_all(read, :waiting_for_columns) }
   }
 
   entries = List.filled_by(read.rows.size, at => {
@@ -156,7 +177,7 @@ fn interpret(file: Str, supplier: Str, read: Sheet, known: Corrections) -> Intak
     Entry { file, supplier, cost_heading, start: row.start, end: row.end, text, fate: fates[at] }
   })
 
-  Intake { file, supplier, columns: all, warnings, verdict, entries }
+  Intake { file, supplier, columns: all, warnings, verdict, kind, awaits_terms, entries }
 }
 
 spec fn accounts_for(entries: [Entry], all_lines: [Text]) -> Bool {

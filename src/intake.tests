@@ -1,6 +1,7 @@
 import ./answers
 import ./money
 import ./rows
+import ./terms { Terms }
 
 fn imported_codes(intake: Intake) -> List<Text> {
   intake.entries.filter_map(entry => if entry.fate is :imported(item) { item.code } else { none })
@@ -649,4 +650,57 @@ test "an answer for a name with VAT covers next month's name, but no note" {
   memory = after_choosing("Acme inc VAT 6 Jan 2027.csv", [(file, "Price")])
   expect imported_codes(take_in("Acme inc VAT prices Q2 2027 v2.txt", file, memory)) == ["A1"]
   expect imported_codes(take_in("Acme inc VAT.csv", "VAT included\n{file}", memory)).is_empty()
+}
+
+const plain_kind = Kind { cost: "price", has_pence_note: false, has_vat_note: false }
+const unusable = "your terms can't be applied to it"
+
+// Each row under the headings gives its cost, or the reason that it's set aside.
+fn outcomes(file: Str, memory: Memory) -> List<Text> {
+  take_in("acme.csv", file, memory).entries.filter_map(entry => match entry.fate {
+    :imported(item) => money.format(item.cost)
+    :set_aside(:layout(:heading | :above_table)) => none
+    :set_aside(reason) => reason.message()
+  })
+}
+
+fn with_terms(given: Terms, kind: Kind = plain_kind) -> Memory {
+  var memory = Memory.empty()
+  memory.set_terms("acme", kind, given)
+  memory
+}
+
+test "each row's cost has its own figures, or the row is set aside" {
+  file = """
+    Code;Discount %;Price;Pack
+    A1;25;12.00;1
+    A2;;6.00;4
+    A3;0.25;8.00;1
+    A4;10;8.00;
+    A5;ask;POA;1
+    A6;;0.01;201
+    A7;;0.01;200
+    """
+  expect outcomes(file, with_terms(Terms { per: :column("pack"), discount: :column("discount %") }))
+    == ["9.00", "1.50", unusable, unusable, "the cost isn't a plain price", unusable, "0.0001"]
+}
+
+test "a file waits if it's of another kind, or doesn't have just one column that the terms name" {
+  file = each(
+    "Code,Net price,Pack\nA1,6.00,6",
+    "In pence\nCode,Price,Pack\nA1,6.00,6",
+    "Code,Price\nA1,6.00",
+    "Code,Price,Pack,Pack\nA1,6.00,6,",
+  )
+  expect outcomes(file, with_terms(Terms { per: :column("pack") })) == ["waiting for your terms"]
+}
+
+test "terms follow their columns, and outlast any other note" {
+  file = "Closed on Monday\nPACK;PRICE;Code\n6;6,00;A1"
+  expect outcomes(file, with_terms(Terms { per: :column("pack") })) == ["1.00"]
+}
+
+test "terms without pence don't release a file in pence" {
+  memory = with_terms(Terms { discount: :fixed(10) }, Kind { ..plain_kind, has_pence_note: true })
+  expect outcomes("In pence\nCode,Price\nA1,450", memory) == [costs.Problem.noted_in_pence.message]
 }

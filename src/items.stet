@@ -7,6 +7,7 @@ import ./layout { Stray }
 import ./mapping { Mapping }
 import ./money { Amount, Currency, Mark }
 import ./sheet { Sheet }
+import ./terms { Figures, Terms }
 
 const total_words = "total totals subtotal subtotals summe gesamt gesamtsumme totaal totale"
 const total_companions = "sub grand order page cost price value net gross ex inc vat ht ttc"
@@ -16,6 +17,8 @@ pub data Item {
   description: Text,
   pack: Text,
   barcode: Text,
+  quoted: Amount,
+  figures: Figures,
   cost: Amount,
   currency: Text,
 }
@@ -23,11 +26,13 @@ pub data Item {
 pub type Reason =
   | layout(Stray)
   | waiting_for_columns
+  | waiting_for_terms
   | slipped
   | no_code
   | rounded_code
   | total
   | cost(Problem)
+  | unusable_terms
   | repeat
   | two_costs
 
@@ -37,11 +42,13 @@ pub fn Reason.message(self) -> Text {
   match self {
     :layout(stray) => stray.message
     :waiting_for_columns => "waiting for your answer on which column is which"
+    :waiting_for_terms => "waiting for your terms"
     :slipped => "it may be a short row, with a stray separator that moved its cells along"
     :no_code => "there's no item code"
     :rounded_code => "a spreadsheet has rounded the item code"
     :total => "it's a total"
     :cost(problem) => problem.message
+    :unusable_terms => "your terms can't be applied to it"
     :repeat => "it repeats an item that was imported at the same cost"
     :two_costs => "the supplier gives this item two different costs"
   }
@@ -50,11 +57,11 @@ pub fn Reason.message(self) -> Text {
 // Whether the row is sure not to be an item, so that the buyer needn't look at it.
 pub fn Reason.is_harmless(self) -> Bool { self is :layout(:heading | :empty) }
 
-// Whether each of the item's fields is from its own column, and its cost is what that cell says.
+// Whether each of the item's fields is from its own column, and its price is what that cell says.
 pub spec fn is_read_from(item: Item, cells: [Text], mapping: Mapping, mark: Mark?) -> Bool {
   mapping.cost < cells.size
     and item.cost > 0
-    and money.worth(cells[mapping.cost], mark) == item.cost.units
+    and money.worth(cells[mapping.cost], mark) == item.quoted.units
     and not item.code.is_empty()
     and is_copied(item.code, cells, mapping.code)
     and is_copied(item.description, cells, mapping.description)
@@ -73,6 +80,7 @@ pub fn read_all(
   mapping: Mapping,
   stated_mark: Mark?,
   has_pence_note: Bool,
+  given: Terms,
 ) -> List<Fate> {
   // **Every row has a fate,** and an item's cost is from its own row, with any decimal comma kept.
   claim result.size == sheet.rows.size
@@ -81,7 +89,7 @@ pub fn read_all(
       sheet.layout.roles[at] is :body
         and item.cost > 0
         and mapping.cost < sheet.rows[at].cells.size
-        and money.respects_decimal_comma(sheet.rows[at].cells[mapping.cost], item.cost)
+        and money.respects_decimal_comma(sheet.rows[at].cells[mapping.cost], item.quoted)
         and is_read_from(item, sheet.rows[at].cells, mapping, stated_mark)
     }
   }
@@ -110,13 +118,14 @@ pub fn read_all(
     prices,
     has_pence_note,
   )
+  keys = all.map(column => column.key)
   has_short_rows = sheet.has_short_rows(mapping.cost)
   List.filled_by(sheet.rows.size, at => {
     cells = sheet.rows[at].cells
     match sheet.layout.roles[at] {
       :body if has_short_rows and may_have_slipped(cells, sheet, mapping.cost) =>
         :set_aside(:slipped)
-      :body => read_row(cells, mapping, reader)
+      :body => read_row(cells, mapping, reader, given, keys)
       :left_out(stray) => :set_aside(:layout(stray))
     }
   })
@@ -133,21 +142,21 @@ fn may_have_slipped(cells: [Text], sheet: Sheet, cost: Size) -> Bool {
     or (columns.is_figure(cells[last]) and headings.is_for_text(sheet.layout.headings[last]))
 }
 
-// The fates of a sheet whose columns are in doubt.
-pub fn hold_all(sheet: Sheet) -> List<Fate> {
+// The fates of a sheet that's waiting for her, for this reason.
+pub fn hold_all(sheet: Sheet, reason: Reason) -> List<Fate> {
   claim result.size == sheet.rows.size
   claim every fate in result { fate is :set_aside(_) }
 
   sheet.layout.roles.map(role => {
-    Fate.set_aside(if role is :left_out(stray) { :layout(stray) } else { :waiting_for_columns })
+    Fate.set_aside(if role is :left_out(stray) { :layout(stray) } else { reason })
   })
 }
 
-fn read_row(cells: [Text], mapping: Mapping, reader: Reader) -> Fate {
+fn read_row(cells: [Text], mapping: Mapping, reader: Reader, given: Terms, keys: [Text]) -> Fate {
   claim if result is :imported(item) {
     item.cost > 0
       and reader.at < cells.size
-      and money.respects_decimal_comma(cells[reader.at], item.cost)
+      and money.respects_decimal_comma(cells[reader.at], item.quoted)
   }
 
   claim if result is :imported(item) and reader.at == mapping.cost {
@@ -161,15 +170,22 @@ fn read_row(cells: [Text], mapping: Mapping, reader: Reader) -> Fate {
   if is_total(code) { return :set_aside(:total) }
   if is_rounded(code) { return :set_aside(:rounded_code) }
 
-  cost = reader.read(cells) catch problem { return :set_aside(:cost(problem)) }
-  currency = currency_of(cost.currency, cell_at(cells, mapping.currency))
+  price = reader.read(cells) catch problem { return :set_aside(:cost(problem)) }
+  currency = currency_of(price.currency, cell_at(cells, mapping.currency))
     else return :set_aside(:cost(:two_currencies))
+
+  figures = given.figures_for(keys, cells) catch _ { return :set_aside(:unusable_terms) }
+  cost = figures.cost_of(price.amount)
+  if cost == 0 { return :set_aside(:unusable_terms) }
+
   :imported(Item {
     code,
     description: cell_at(cells, mapping.description),
     pack: cell_at(cells, mapping.pack),
     barcode: cell_at(cells, mapping.barcode),
-    cost: cost.amount,
+    quoted: price.amount,
+    figures,
+    cost,
     currency,
   })
 }

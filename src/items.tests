@@ -1,6 +1,7 @@
 fn fates_of(file: Str, mapping: Mapping = Mapping { code: 0, cost: 1 }) -> List<Fate> {
   read = sheet.read(file)
-  read_all(read, columns.describe_all(read.layout.headings, read.body()), mapping, none, false)
+  all = columns.describe_all(read.layout.headings, read.body())
+  read_all(read, all, mapping, none, false, Terms {})
 }
 
 test "an item takes each field from its column" {
@@ -11,6 +12,8 @@ test "an item takes each field from its column" {
       description: "Baked beans",
       pack: "12",
       barcode: "50123452",
+      quoted: 4.5,
+      figures: Figures {},
       cost: 4.5,
       currency: "EUR",
     })
@@ -39,7 +42,7 @@ test "a currency column has to agree with the cost" {
 }
 
 test "a held sheet's items wait, and its other rows keep their reasons" {
-  expect hold_all(sheet.read("Code;Cost\nA;1.00"))
+  expect hold_all(sheet.read("Code;Cost\nA;1.00"), :waiting_for_columns)
     == [:set_aside(:layout(:heading)), :set_aside(:waiting_for_columns)]
 }
 

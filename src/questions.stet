@@ -11,6 +11,7 @@ import ./report { Remedy, Unread }
 pub data Question { file: Text, text: Text, details: List<Text> = [] }
 
 const no_questions = "There are no questions."
+const terms_question = "What are your terms for this file? It has changed since you gave them."
 
 // `folder` is as the buyer typed it, so that the commands can be pasted.
 pub fn gather(
@@ -46,6 +47,7 @@ pub fn gather(
     command = "pricelist correct {shlex.quote("{folder.trim_suffix("/")}/{each.file}")}"
     var asked = match each.verdict {
       :in_doubt(doubts) => doubts.map(doubt => about_column(each, doubt, command))
+      :settled(_) if each.awaits_terms => [Question { file: each.file, text: terms_question }]
       :settled(_) => about_rows(each.file, reasons.get(each.file) else Map(), command)
     }
 

@@ -1,4 +1,6 @@
+import ./corrections
 import ./repeats
+import ./terms
 
 fn asked_about(file: Str) -> List<Text> {
   read = intake.take_in("Bo's.csv", file)
@@ -70,4 +72,14 @@ test "any other question about the cost takes the place of the one about VAT" {
   )
   asked = asked_about("All prices include VAT\n{rest}").filter(line => not line.starts_with(" "))
   expect asked == ["1. Bo's.csv: Which column is the cost? {cause}"]
+}
+
+test "a file that waits for terms has no other question" {
+  var memory = corrections.Memory.empty()
+  kind = terms.Kind { cost: "net", has_pence_note: false, has_vat_note: false }
+  memory.set_terms("bo", kind, terms.Terms {})
+  file = "Code;Cost\nA;1.00\nA;2.00\nB;1,250\nCode;Price\nC;6.00"
+  read = intake.take_in("Bo.csv", file, memory)
+  expect to_lines(gather("in", [read], read.entries, []))
+    == ["1. Bo.csv: What are your terms for this file? It has changed since you gave them."]
 }

@@ -1,4 +1,5 @@
 import ./items { Item }
+import ./terms { Figures }
 
 // Each could push the cost into another column, or onto another row, if it were quoted wrongly.
 table Awkward | text: Str {
@@ -17,7 +18,17 @@ data Offer { cell: Awkward, units: Units }
 fn Offer.entry(self) -> Entry {
   text = Text(@cell.text)
   cost = money.Amount.units(@units)
-  item = Item { code: text, description: text, pack: text, barcode: text, cost, currency: text }
+  item = Item {
+    code: text,
+    description: text,
+    pack: text,
+    barcode: text,
+    quoted: cost,
+    figures: Figures {},
+    cost,
+    currency: text,
+  }
+
   Entry {
     file: text,
     supplier: text,

@@ -3,13 +3,16 @@ import ./money { Amount }
 
 pub type Per = Int where it >= 1
 
-type Hundredths = Decimal(2)
+pub type Hundredths = Decimal(2)
 pub type Percent = Hundredths where 0 <= it < 100
 
 const hundred_percent = 10_000  // In a Percent's units.
 
 // A figure is the same for every row, or each row has its own in the column with this key.
 pub type Source<T> = fixed(T) | column(Text)
+
+// A supplier's files of one kind share their terms. `cost` is the key of the cost's column.
+pub data Kind { cost: Text, has_pence_note: Bool, has_vat_note: Bool }
 
 // What she gave for one kind of file.
 pub data Terms {
