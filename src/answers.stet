@@ -1,17 +1,23 @@
-// Turns what the buyer typed about a file into choices that can be remembered.
+// Turns what the buyer typed about a file into choices and terms that can be remembered.
 import unicode
 import ./columns { Column, Field }
 import ./corrections { Choice }
 import ./intake { Intake }
 import ./mapping
 import ./rows
+import ./terms { Kind, Source, Terms }
 
 // `column` is a heading, a number from 1, or the word "none".
 pub data Answer { field: Field, column: Text }
 
+// Each is a figure, or else the heading of a column.
+pub data TypedTerms { per: Text? = none, discount: Text? = none, vat: Text? = none }
+
 pub data Refusal { message: Text }
 
 const no_column = "none"
+const a_per = "a whole number from 1"
+const a_percentage = "a percentage from 0 to under 100, with at most two decimals"
 
 pub fn to_choices(file: Intake, answers: [Answer]) -> List<Choice> {
   // **A choice records the candidates of the file that she answered about,** and no others.
@@ -41,6 +47,40 @@ pub fn to_choices(file: Intake, answers: [Answer]) -> List<Choice> {
   }
 
   choices
+}
+
+// Returns the file's kind, and the terms for it.
+pub fn to_terms(file: Intake, typed: TypedTerms) -> (Kind, Terms) {
+  kind = file.kind else fail Refusal {
+    message: "{file.file} has a question about its columns, so answer that first",
+  }
+
+  given = Terms {
+    per: find_source(file.columns, kind, typed.per, terms.read_per, a_per),
+    discount: find_source(file.columns, kind, typed.discount, terms.read_percent, a_percentage),
+    vat: find_source(file.columns, kind, typed.vat, terms.read_percent, a_percentage),
+  }
+
+  (kind, given)
+}
+
+fn find_source<T>(
+  all: [Column],
+  kind: Kind,
+  typed: Text?,
+  read: fn(Str) -> T?,
+  wanted: Str,
+) -> Source<T>? {
+  text = try typed
+  if read(text) is some(figure) { return :fixed(figure) }
+
+  at = only_column_headed(all, text)
+    else fail Refusal { message: "\"{text}\" isn't {wanted}, or the heading of just one column" }
+  if all[at].key == kind.cost {
+    fail Refusal { message: "\"{text}\" is the cost's own column" }
+  }
+
+  :column(all[at].key)
 }
 
 fn find_column(all: [Column], answer: Answer) -> Size? {

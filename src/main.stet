@@ -7,7 +7,7 @@ import printf
 import settings
 import system
 import unicode
-import ./answers { Answer }
+import ./answers { Answer, TypedTerms }
 import ./columns { Field }
 import ./corrections { Memory }
 import ./intake { Intake }
@@ -25,7 +25,8 @@ type Command =
   // write prices, set-aside rows and questions into OUT
   | import_folder(folder: cli.File, out: cli.File)
   | correct(file: cli.File, Correction)  // say how to read FILE, and its supplier's later files
-  | forget(supplier: Text)  // drop the corrections for a supplier, named as in prices.csv
+  | give_terms(file: cli.File, TermOptions)  // say what you really pay for this kind of file
+  | forget(supplier: Text)  // drop the corrections and terms for a supplier, named as in prices.csv
 
 data Correction {
   code: Text?,  // a COLUMN is a heading, or a number from 1
@@ -37,7 +38,17 @@ data Correction {
   decimal: Mark?,  // the supplier's decimal mark
 }
 
-Command is cli.Cli { import_folder as "import" }
+data TermOptions {
+  per: Text?,       // a price is for X items, where X is a figure or a column's heading
+  discount: Text?,  // you get X percent off
+  vat: Text?,       // prices include VAT at X percent
+}
+
+Command is cli.Cli { import_folder as "import", give_terms as "terms" }
+
+TermOptions is cli.Cli {
+  per as "--per X", discount as "--discount X", vat as "--vat X"
+}
 
 Correction is cli.Cli {
   code as "--code COLUMN"
@@ -56,7 +67,7 @@ const has_questions: u8 = 1
 const failed: u8 = 2
 
 // Only these commands change what's remembered.
-claim never uses change_memory except [correct, forget]
+claim never uses change_memory except [correct, give_terms, forget]
 
 // Nothing else writes to a file.
 claim never uses files except [files.read, save_results, change_memory]
@@ -71,6 +82,7 @@ fn run(command: Command) -> u8 {
   match command {
     :import_folder(folder, out) => import_folder(folder, out.path())
     :correct(file, correction) => correct(file, correction)
+    :give_terms(file, options) => give_terms(file, options)
     :forget(supplier) => forget(supplier)
   }
 }
@@ -219,14 +231,33 @@ fn correct(file: cli.File, correction: Correction) -> u8 {
     refuse("say what to correct, as in --cost COLUMN or --decimal comma")
   }
 
-  read = take_in_file(file.path(), base_name(file.text()), Memory.empty()) catch unread {
-    refuse("{unread.file} wasn't read, because {unread.reason}")
-  }
-
+  read = take_in_named(file, Memory.empty())
   choices = answers.to_choices(read, given) catch refusal { refuse(refusal.message) }
   change_memory((edit memory) => memory.correct(read.supplier, choices, correction.decimal))
+  confirm(read.supplier)
+}
 
-  Console.print(printable(["Remembered for {read.supplier}. Run the import again to use it."]))
+fn give_terms(file: cli.File, options: TermOptions) -> u8 {
+  typed = TypedTerms { per: options.per, discount: options.discount, vat: options.vat }
+
+  // The file's kind depends on her corrections, so they mustn't change between reading and saving.
+  change_memory((edit memory) => {
+    read = take_in_named(file, memory)
+    (kind, given) = answers.to_terms(read, typed) catch refusal { refuse(refusal.message) }
+    memory.set_terms(read.supplier, kind, given)
+  })
+
+  confirm(suppliers.name_from(base_name(file.text())) catch _ { panic("the file was taken in") })
+}
+
+fn take_in_named(file: cli.File, memory: Memory) -> Intake {
+  take_in_file(file.path(), base_name(file.text()), memory) catch unread {
+    refuse("{unread.file} wasn't read, because {unread.reason}")
+  }
+}
+
+fn confirm(supplier: Str) -> u8 {
+  Console.print(printable(["Remembered for {supplier}. Run the import again to use it."]))
   all_done
 }
 

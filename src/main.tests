@@ -135,7 +135,8 @@ test "a correction that makes no sense is refused whole" with scenarios {
 test "damaged corrections are neither ignored nor overwritten" with scenarios {
   with_tool(() => {
     write_file(memory_file, "oops")
-    result = run_command(each("import in out", "correct in/acme.csv --decimal comma"))
+    result =
+      run_command(each("import in out", "correct in/acme.csv --decimal comma", "terms in/acme.csv"))
     expect result.exit_code == 2 and result.stderr.contains("corrections.json is damaged")
     expect read_file(memory_file) == "oops" and read_file("out/prices.csv") is none
   })
@@ -147,6 +148,7 @@ test "two commands at once act as if one ran after the other" with scenarios {
     ("correct in/acme.csv --decimal comma", "correct in/acme.csv --pack none"),
     ("import in out", "correct in/acme.csv --pack none"),
     ("import in out", "import other out"),
+    ("terms in/acme.csv --per Pack", "correct in/acme.csv --cost RRP"),
   )
   with_tool(() => {
     write_file("other/bolt.csv", "Code,Cost\nB1,1.50\n")
@@ -566,5 +568,109 @@ test "a file's name counts as a note about pence or VAT" with scenarios {
       "",
       "2. Reed in pence.csv: No row came through. Can you see why in set-aside.csv?",
     ]
+  })
+}
+
+test "terms that make no sense are refused, and nothing is saved" with scenarios {
+  a_per = "a whole number from 1, or the heading of just one column"
+  a_percentage =
+    "a percentage from 0 to under 100, with at most two decimals, or the heading of just one column"
+  (command, message) = each(
+    ("Pike.csv --discount 100", "\"100\" isn't {a_percentage}"),
+    ("Pike.csv --discount 5 --vat 17.555", "\"17.555\" isn't {a_percentage}"),
+    ("Pike.csv --per 0", "\"0\" isn't {a_per}"),
+    ("Pike.csv --per Pack", "\"Pack\" isn't {a_per}"),
+    ("Pike.csv --vat price", "\"price\" is the cost's own column"),
+    ("Oake.csv --discount 25", "Oake.csv has a question about its columns, so answer that first"),
+    ("prices.csv", "prices.csv wasn't read, because {no_sender}"),
+  )
+  with_tool(() => {
+    write_file("Oake.csv", "Code,Description,List price,Net price\nK1,Beans,12.00,9.00\n")
+    write_file("Pike.csv", "Code,Description,Price\nP1,Beans,4.50\n")
+    write_file("prices.csv", "Code,Description,Price\nP1,Beans,4.50\n")
+    expect run_command("terms {command}")
+      == CommandResult { exit_code: 2, stderr: "pricelist: {message}\n" }
+    expect read_file(memory_file) is none
+  })
+}
+
+test "whatever fails, terms are saved whole or not at all" with scenarios {
+  set_time_limit(120s)
+  with_tool(() => {
+    expect run_command("terms in/acme.csv --vat 20").exit_code == 0
+    check_all_or_nothing("terms in/acme.csv --per Pack --discount 5")
+  })
+}
+
+test "terms for prices with VAT don't reach a file without that note" with scenarios {
+  with_tool(() => {
+    write_file("new/acme jan.csv", "All prices include VAT\nCode,Price\nA1,6.00\n")
+    expect run_command("terms 'new/acme jan.csv' --vat 20").exit_code == 2
+    expect run_command("correct 'new/acme jan.csv' --cost Price").exit_code == 0
+    expect run_command("terms 'new/acme jan.csv' --vat 20")
+      == CommandResult { stdout: "Remembered for acme. Run the import again to use it.\n" }
+
+    write_file("new/acme feb.csv", "Code,Price\nA2,7.00\n")
+    expect run_command("import new out").exit_code == 1 and costs_from("acme") == ["5.00"]
+    expect run_command("terms 'new/acme feb.csv'").exit_code == 0
+    expect run_command("import new out").exit_code == 0 and costs_from("acme") == ["7.00", "5.00"]
+  })
+}
+
+// `in_list` and `in_net` are what a list price of 6.00 and a net price of 4.80 come to.
+table Deal  | options: Str        | in_list: Str | in_net: Str {
+  as_quoted | ""                  | "6.00"       | "4.80"
+  discount  | "--discount 25"     | "4.50"       | "3.60"
+  by_column | "--per pack"        | "1.00"       | "0.80"
+  combined  | "--vat 20% --per 4" | "1.25"       | "1.00"
+}
+
+type Move = give(Deal) | choose(is_net: Bool) | forget
+type Moves = List<(Bool, Move)> where it.size <= 6
+
+// What she has said to one supplier: which price is her cost, and her terms for each.
+data Agreed { is_net: Bool? = none, on_list: Deal? = none, on_net: Deal? = none }
+
+fn Agreed.costs(self) -> List<Text> {
+  is_net = @is_net else return []
+  has_terms = @on_list is not none or @on_net is not none
+  deal = (if not has_terms { some(Deal.as_quoted) } else if is_net { @on_net } else { @on_list })
+    else return []
+  [if is_net { deal.in_net } else { deal.in_list }]
+}
+
+test "a cost has the latest terms for its own supplier and cost column" (moves: Moves)
+    with scenarios {
+  set_time_limit(120s)
+  names = ["bolt", "cog"]
+  with_tool(() => {
+    var agreed = names.map(_ => Agreed { is_net: false })
+    for name in names {
+      write_file("new/{name}.csv", "Code;Pack;Price;Net\nB1;6;6.00;4.80\n")
+      expect run_command("correct new/{name}.csv --cost Price").exit_code == 0
+    }
+
+    for (is_cog, move) in moves {
+      name = names[if is_cog { 1 } else { 0 }]
+      edit own = agreed[if is_cog { 1 } else { 0 }]
+      command = match move {
+        :give(deal) => "terms new/{name}.csv {deal.options}"
+        :choose(is_net) => "correct new/{name}.csv --cost {if is_net { "Net" } else { "Price" }}"
+        :forget => "forget {name}"
+      }
+
+      is_refused = own.is_net is none and move is not :choose(_)
+      expect run_command(command).exit_code == if is_refused { 2 } else { 0 }
+      if is_refused { continue }
+      match move {
+        :give(deal) => if own.is_net == true { own.on_net = deal } else { own.on_list = deal }
+        :choose(is_net) => own.is_net = is_net
+        :forget => own = Agreed {}
+      }
+    }
+
+    has_question = agreed.any(own => own.costs().is_empty())
+    expect run_command("import new out").exit_code == if has_question { 1 } else { 0 }
+    for at, name in names { expect costs_from(name) == agreed[at].costs() }
   })
 }
