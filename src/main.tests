@@ -34,8 +34,10 @@ test "a folder becomes a price list, and rows that are set aside" with scenarios
       "bolt 2027-01.txt: 1 imported, 0 set aside",
       `  code = "Code", cost = "Cost"`,
     ]
-    expect rows_in("prices.csv")
-      == ["acme,A1,Beans,12,8.40,EUR,,Trade,acme.csv,3", "bolt,B1,,,1.50,,,Cost,bolt 2027-01.txt,2"]
+    expect rows_in("prices.csv") == [
+      "acme,A1,Beans,12,8.40,EUR,,Trade,acme.csv,3,8.40,",
+      "bolt,B1,,,1.50,,,Cost,bolt 2027-01.txt,2,1.50,",
+    ]
     expect rows_in("set-aside.csv") == [
       "acme.csv,1,it's above the table,Acme Ltd",
       "acme.csv,2,it's a row of headings,SKU;Name;Pack;Trade;RRP",
@@ -672,5 +674,73 @@ test "a cost has the latest terms for its own supplier and cost column" (moves: 
     has_question = agreed.any(own => own.costs().is_empty())
     expect run_command("import new out").exit_code == if has_question { 1 } else { 0 }
     for at, name in names { expect costs_from(name) == agreed[at].costs() }
+  })
+}
+
+const terms_question = "What are your terms for this file? It has changed since you gave them."
+
+test "terms are shown, and next month's files use them or wait" with scenarios {
+  with_tool(() => {
+    write_file(
+      "new/Lark Jan 2027.csv",
+      """
+        Code,Description,Price,Discount %
+        L1,Beans,12.00,25
+        L2,Peas,6.00,
+        L3,Corn,8.00,0.25
+        L4,Rice,9.00,ask
+        L5,Oats,4.00,12.5%
+        """,
+    )
+    expect run_command("terms 'new/Lark Jan 2027.csv' --discount 'Discount %'")
+      == CommandResult { stdout: "Remembered for lark. Run the import again to use it.\n" }
+
+    write_file("new/Moss.csv", "Code,Description,Price,Discount %\nL1,Beans,12.00,25\n")
+    january = run_command("import new out")
+    expect january.exit_code == 0
+    expect january.stdout.lines() == [
+      "Lark Jan 2027.csv: 3 imported, 2 set aside",
+      usual_columns,
+      "  terms: L1 at 12.00, less 25%, costs 9.00",
+      "Moss.csv: 1 imported, 0 set aside",
+      usual_columns,
+      "",
+      "There are no questions.",
+    ]
+    expect rows_in("prices.csv") == [
+      "lark,L1,Beans,,9.00,,,Price,Lark Jan 2027.csv,2,12.00,less 25%",
+      "lark,L2,Peas,,6.00,,,Price,Lark Jan 2027.csv,3,6.00,less 0%",
+      "lark,L5,Oats,,3.50,,,Price,Lark Jan 2027.csv,6,4.00,less 12.5%",
+      "moss,L1,Beans,,12.00,,,Price,Moss.csv,2,12.00,",
+    ]
+    expect rows_in("set-aside.csv")[1]
+      == "Lark Jan 2027.csv,4,your terms can't be applied to it,L3,Corn,8.00,0.25"
+
+    write_file(
+      "new/Lark Apr 2027.csv",
+      "Code;Description;Discount %;Price\nL8;Salt;2,50;0,99\nL1;Beans;10;10,00\n",
+    )
+    write_file("new/Lark Feb 2027.csv", "Code,Description,Net price,Discount %\nL6,Tea,9.00,25\n")
+    write_file("new/Lark Mar 2027.csv", "Code,Description,Price\nL7,Jam,9.00\n")
+    april = run_command("import new out")
+    expect april.exit_code == 1
+    expect april.stdout.lines() == [
+      "Lark Apr 2027.csv: 2 imported, 0 set aside",
+      usual_columns,
+      "  terms: L8 at 0.99, less 2.5%, costs 0.9653",
+      "Lark Feb 2027.csv: 0 imported, 1 set aside",
+      `  code = "Code", description = "Description", cost = "Net price"`,
+      "Lark Jan 2027.csv: 2 imported, 3 set aside",
+      usual_columns,
+      "  terms: L2 at 6.00, less 0%, costs 6.00",
+      "Lark Mar 2027.csv: 0 imported, 1 set aside",
+      usual_columns,
+      "Moss.csv: 1 imported, 0 set aside",
+      usual_columns,
+      "",
+      "1. Lark Feb 2027.csv: {terms_question}",
+      "",
+      "2. Lark Mar 2027.csv: {terms_question}",
+    ]
   })
 }

@@ -2,7 +2,9 @@
 import csv
 import ./columns { Field }
 import ./intake { Entry, Intake }
+import ./items { Item }
 import ./money
+import ./terms { Figures }
 
 // Something in the folder that's set aside whole.
 pub data Unread { file: Text, reason: Text, remedy: Remedy }
@@ -11,14 +13,17 @@ pub type Remedy = replace | rename
 
 data Tables { prices: List<List<Text>>, set_aside: List<List<Text>> }
 
-data Counts { imported: Int = 0, set_aside: Int = 0 }
+data Counts { imported: Int = 0, set_aside: Int = 0, first_item: Item? = none }
 
 pub data Files { prices: Text, set_aside: Text }
 
 const price_headings: List<Text> = [
   "Supplier", "Code", "Description", "Pack", "Cost", "Currency", "Barcode", "Cost heading", "File",
-  "Line",
+  "Line", "Quoted", "Terms",
 ]
+
+// An earlier version's price list ended at "Line".
+const earlier_heading_count = 10
 
 const set_aside_headings: List<Text> = ["File", "Line", "Reason", "Row"]
 
@@ -50,7 +55,9 @@ pub fn files(entries: [Entry], unread: [Unread]) -> Files {
 
 // Whether this starts as one of the two tables does.
 pub fn is_own_table(file: [u8]) -> Bool {
-  file.starts_with(to_csv(price_headings, [])) or file.starts_with(to_csv(set_aside_headings, []))
+  file.starts_with(to_csv(price_headings, []))
+    or file.starts_with(to_csv(price_headings[..earlier_heading_count], []))
+    or file.starts_with(to_csv(set_aside_headings, []))
 }
 
 spec fn lists_items(rows: [List<Text>], entries: [Entry]) -> Bool {
@@ -60,7 +67,7 @@ spec fn lists_items(rows: [List<Text>], entries: [Entry]) -> Bool {
 
 spec fn shows_item(row: [Text], entry: Entry) -> Bool {
   :imported(item) = entry.fate else return false
-  row.size == 10
+  row.size == 12
     and row[0] == entry.supplier
     and row[1] == item.code
     and row[2] == item.description
@@ -70,6 +77,7 @@ spec fn shows_item(row: [Text], entry: Entry) -> Bool {
     and row[6] == item.barcode
     and row[7] == entry.cost_heading
     and row[8] == entry.file
+    and (item.quoted < 0 or money.spells(row[10], item.quoted))
 }
 
 spec fn lists_set_aside(rows: [List<Text>], entries: [Entry]) -> Bool {
@@ -106,6 +114,8 @@ fn tabulate(entries: [Entry]) -> Tables {
         entry.cost_heading,
         entry.file,
         line_numbers(entry),
+        money.format(item.quoted),
+        item.figures.describe(),
       ])
       :set_aside(reason) => {
         tables.set_aside.push([entry.file, line_numbers(entry), reason.message(), entry.text])
@@ -135,20 +145,24 @@ fn to_csv(headings: [Text], rows: [List<Text>]) -> Text {
   "\u{feff}{writer.take_text()}"
 }
 
-// Says what came of each file, and which columns were used, so that the buyer can check them.
+// Says what came of each file, and which columns and terms were used, so that the buyer can check
+// them.
 pub fn summary(intakes: [Intake], entries: [Entry], unread: [Unread]) -> List<Text> {
   var counts = Map.of(intakes, each => (each.file, Counts {}))
   for entry in entries {
     edit count = counts.get(entry.file) else panic("every entry is from an intake")
     match entry.fate {
-      :imported(_) => count.imported += 1
+      :imported(item) => {
+        count.imported += 1
+        if count.first_item is none { count.first_item = item }
+      }
       :set_aside(reason) => if not reason.is_harmless() { count.set_aside += 1 }
     }
   }
 
   var lines = List<Text>()
   for each in intakes {
-    Counts { imported, set_aside } = counts[each.file]
+    Counts { imported, set_aside, first_item } = counts[each.file]
     lines.push("{each.file}: {imported} imported, {set_aside} set aside")
     :settled(chosen) = each.verdict else continue
     used = Field.all.filter_map(field => {
@@ -157,6 +171,11 @@ pub fn summary(intakes: [Intake], entries: [Entry], unread: [Unread]) -> List<Te
     })
 
     lines.push("  {used.join(", ")}")
+    if first_item is some(item) and item.figures != Figures {} {
+      quoted = money.format(item.quoted)
+      cost = money.format(item.cost)
+      lines.push("  terms: {item.code} at {quoted}, {item.figures.describe()}, costs {cost}")
+    }
   }
 
   lines + unread.map(each => "{each.file}: not read, because {each.reason}")

@@ -1,6 +1,3 @@
-import ./items { Item }
-import ./terms { Figures }
-
 // Each could push the cost into another column, or onto another row, if it were quoted wrongly.
 table Awkward | text: Str {
   blank       | ""
@@ -50,4 +47,12 @@ test "each cost reads back from the Cost column, whatever is in the other cells"
   }
 
   expect written == offers.map(offer => some(Int(offer.units)))
+}
+
+test "a price list is known as the program's own, even if it's from before there were terms" {
+  earlier = "\u{feff}Supplier,Code,Description,Pack,Cost,Currency,Barcode,Cost heading,File,Line"
+  now = files([], []).prices
+  expect now.trim_end() == "{earlier},Quoted,Terms"
+  expect is_own_table(now) and is_own_table(now.replace(",Quoted,Terms", ""))
+  expect not is_own_table("{earlier},RRP\r\n")
 }
