@@ -106,8 +106,9 @@
   its capitals, and is refused if two columns have it. If two have it later, the file waits for terms.
 - A price is checked before its terms, so a row with both a bad price and a bad figure has the price's
   reason.
-- Under `--pence`, `450p`, `450P` and `450 p` are read and checked as `450` is. With or without terms,
-  they count as prices in finding the table.
+- Under `--pence`, `450p` and `450 p` are read and checked as `450` is, so an unquoted `12,650p` waits
+  for the decimal mark. With or without terms, they count as prices in finding the table, and in
+  ranking columns that have no heading.
 - Of the notes that decide a file's kind, only whether there is one counts, and not its words.
 - A file that waits for terms keeps the reasons for its notes, headings and misshapen rows.
 

@@ -10,8 +10,8 @@ import ./terms { Kind, Source, Terms }
 // `column` is a heading, a number from 1, or the word "none".
 pub data Answer { field: Field, column: Text }
 
-// Each is a figure, or else the heading of a column.
-pub data TypedTerms { per: Text? = none, discount: Text? = none, vat: Text? = none }
+// Each text is a figure, or else the heading of a column.
+pub data TypedTerms { is_in_pence: Bool, per: Text?, discount: Text?, vat: Text? }
 
 pub data Refusal { message: Text }
 
@@ -56,6 +56,7 @@ pub fn to_terms(file: Intake, typed: TypedTerms) -> (Kind, Terms) {
   }
 
   given = Terms {
+    is_in_pence: typed.is_in_pence,
     per: find_source(file.columns, kind, typed.per, terms.read_per, a_per),
     discount: find_source(file.columns, kind, typed.discount, terms.read_percent, a_percentage),
     vat: find_source(file.columns, kind, typed.vat, terms.read_percent, a_percentage),

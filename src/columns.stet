@@ -36,7 +36,7 @@ pub data Column {
   has_amount: Bool,  // A cell has an amount of money in it, even if that can't be imported.
   samples: List<Text>,
   typical_price: Amount?,  // The median of the prices that have decimals.
-  typical_whole: Amount?,  // The median of the whole numbers.
+  typical_whole: Amount?,  // The median of the whole numbers, and of prices such as 95.5p.
 }
 
 // Up to 60 points are for the heading, and up to 40 for the contents.
@@ -60,8 +60,7 @@ pub fn describe(title: Str, cells: [Text]) -> Column {
 
   filled = cells.filter(cell => not cell.is_empty())
   distinct = Set.of(filled).keys()
-  prices = filled.filter_map(cell => decimal_price(cell)).sorted()
-  wholes = filled.filter_map(cell => whole_number(cell)).sorted()
+  wholes = filled.filter_map(cell => whole_or_pence(cell)).sorted()
   looks = filled.map(cell => look_of(cell))
   Column {
     title,
@@ -75,7 +74,7 @@ pub fn describe(title: Str, cells: [Text]) -> Column {
     distinct_count: distinct.size,
     has_digits: filled.any(cell => has_digit(cell)),
     samples: distinct.first_items(sample_count),
-    typical_price: prices.get(prices.size / 2),
+    typical_price: median_price(filled),
     typical_whole: wholes.get(wholes.size / 2),
   }
 }
@@ -210,13 +209,20 @@ fn is_pack(cell: Str) -> Bool {
 
 fn has_digit(cell: Str) -> Bool { cell.bytes.any(byte => byte.is_digit()) }
 
-fn decimal_price(cell: Str) -> Amount? {
-  match (try money.read_price(cell)).reading {
+// Only the prices that have decimals count.
+pub fn median_price(cells: [Text], allows_p: Bool = false) -> Amount? {
+  prices = cells.filter_map(cell => decimal_price(cell, allows_p)).sorted()
+  prices.get(prices.size / 2)
+}
+
+fn decimal_price(cell: Str, allows_p: Bool) -> Amount? {
+  match (try money.read_price(cell, allows_p)).reading {
     :decimal(amount, _) | :either(_, amount, _) => amount
     :whole(_) => none
   }
 }
 
-fn whole_number(cell: Str) -> Amount? {
-  if (try money.read_price(cell)).reading is :whole(amount) { amount } else { none }
+fn whole_or_pence(cell: Str) -> Amount? {
+  price = try money.read_price(cell, allows_p: true)
+  if price.has_p or price.reading is :whole(_) { price.reading.amount(:point) } else { none }
 }

@@ -18,7 +18,7 @@ pub table Problem | message: Str {
   two_currencies  | "the cost is given in two different currencies"
 }
 
-pub data Cost { amount: Amount, currency: Currency? }
+pub data Cost { amount: Amount, currency: Currency?, has_currency_in_cell: Bool }
 
 // What a file shows about its costs as a whole.
 pub type Reader {
@@ -27,12 +27,15 @@ pub type Reader {
   pub readonly is_comma_separated: Bool,
   pub readonly known_mark: Mark?,
   pub readonly has_pence_note: Bool,
+  pub readonly allows_pence: Bool,
+  typical_price: Amount?,
   has_mixed_marks: Bool,
   mostly_has_decimals: Bool,
 }
 
 // `stated_mark` is the buyer's word for this supplier. It's ignored if the file contradicts it.
-// If no cost shows a mark, the columns that are headed as `prices` may.
+// If no cost shows a mark, the columns that are headed as `prices` may. `allows_pence` is
+// whether her terms say that the prices are in pence.
 pub fn Reader.new(
   body: [List<Text>],
   at: Size,
@@ -41,14 +44,15 @@ pub fn Reader.new(
   stated_mark: Mark?,
   prices: [Size] = [],
   has_pence_note: Bool = false,
+  allows_pence: Bool = false,
 ) -> Reader {
   claim result.at == at and result.is_comma_separated == (separator == ",")
-  claim result.has_pence_note == has_pence_note
+  claim result.has_pence_note == has_pence_note and result.allows_pence == allows_pence
   claim result.known_mark is none or result.known_mark == stated_mark
 
-  var marks = marks_in(body, [at])
+  var marks = marks_in(body, [at], allows_pence)
   mostly_has_decimals = marks.size * 2 > body.size
-  if marks.is_empty() { marks = marks_in(body, prices) }
+  if marks.is_empty() { marks = marks_in(body, prices, allows_pence) }
 
   Reader {
     at,
@@ -56,6 +60,12 @@ pub fn Reader.new(
     is_comma_separated: separator == ",",
     known_mark: if marks.all(mark => mark == stated_mark) { stated_mark } else { none },
     has_pence_note,
+    allows_pence,
+    typical_price: if allows_pence {
+      columns.median_price(body.map(cells => cells[at]), allows_p: true)
+    } else {
+      column.typical_price
+    },
     has_mixed_marks: marks.has(:point) and marks.has(:comma),
     mostly_has_decimals,
   }
@@ -73,22 +83,28 @@ pub fn Reader.read(self, cells: [Text]) -> Cost fails Problem {
     @known_mark == :point
   }
 
-  claim if @has_pence_note { fails }
+  claim if @has_pence_note and not @allows_pence { fails }
 
   cell = cells[@at]
   if cell.is_empty() { fail Problem.blank }
-  price = money.read_price(cell) else fail Problem.unreadable
-  if @has_pence_note { fail Problem.noted_in_pence }
-  if @column.heading.is_in_pence { fail Problem.in_pence }
+  price = money.read_price(cell, @allows_pence) else fail Problem.unreadable
+  if not @allows_pence {
+    if @has_pence_note { fail Problem.noted_in_pence }
+    if @column.heading.is_in_pence { fail Problem.in_pence }
+  }
 
-  amount = money.read_amount(cell, @known_mark) else fail @unknown_mark()
-  if @is_comma_separated and may_be_split(cells, @at) and @known_mark != :point {
+  amount = money.read_amount(cell, @known_mark, @allows_pence) else fail @unknown_mark()
+  if @is_comma_separated and may_be_split(cells, @at, @allows_pence) and @known_mark != :point {
     fail if @known_mark is none { @unknown_mark() } else { Problem.split }
   }
 
   if amount <= 0 { fail Problem.zero }
   if @may_have_lost_mark(cell, amount) { fail Problem.lost_mark }
-  Cost { amount, currency: agreed_currency(price.currency, @column.heading.currency) }
+  Cost {
+    amount,
+    currency: agreed_currency(price.currency, @column.heading.currency),
+    has_currency_in_cell: price.currency is not none,
+  }
 }
 
 fn Reader.unknown_mark(self) -> Problem {
@@ -96,7 +112,7 @@ fn Reader.unknown_mark(self) -> Problem {
 }
 
 fn Reader.may_have_lost_mark(self, cell: Str, amount: Amount) -> Bool {
-  typical = @column.typical_price else return false
+  typical = @typical_price else return false
   @mostly_has_decimals
     and amount >= 100
     and not cell.has('.')
@@ -104,13 +120,13 @@ fn Reader.may_have_lost_mark(self, cell: Str, amount: Amount) -> Bool {
     and amount.div(suspicious_ratio, :down) >= typical
 }
 
-fn marks_in(body: [List<Text>], places: [Size]) -> List<Mark> {
-  places.flat_map(at => body.filter_map(cells => shown_mark(cells[at])))
+fn marks_in(body: [List<Text>], places: [Size], allows_p: Bool) -> List<Mark> {
+  places.flat_map(at => body.filter_map(cells => shown_mark(cells[at], allows_p)))
 }
 
 // Each of 4,50 and 9,- and 1.000.000 shows that the decimal mark is a comma.
-fn shown_mark(cell: Str) -> Mark? {
-  match (try money.read_price(cell)).reading {
+fn shown_mark(cell: Str, allows_p: Bool) -> Mark? {
+  match (try money.read_price(cell, allows_p)).reading {
     :decimal(_, mark) => mark
     _ if cell.contains(",-") => :comma
     _ if cell.contains(".-") => :point
@@ -132,19 +148,19 @@ spec fn are_halves(left: [u8], right: [u8]) -> Bool {
 
 // An unquoted 12,50 becomes the cells 12 and 50. The row is then usually too wide, but not if it
 // also lacks a cell, or if the file has no headings to measure it by.
-fn may_be_split(cells: [Text], at: Size) -> Bool {
-  (at > 0 and join_as_decimal(cells[at - 1], cells[at]))
-    or (at + 1 < cells.size and join_as_decimal(cells[at], cells[at + 1]))
+fn may_be_split(cells: [Text], at: Size, allows_p: Bool) -> Bool {
+  (at > 0 and join_as_decimal(cells[at - 1], cells[at], allows_p))
+    or (at + 1 < cells.size and join_as_decimal(cells[at], cells[at + 1], allows_p))
 }
 
-fn join_as_decimal(left: Str, right: Str) -> Bool {
+fn join_as_decimal(left: Str, right: Str, allows_p: Bool) -> Bool {
   claim if are_halves(left, right) { result }
 
   decimals = right.bytes.count(byte => byte.is_digit())
   not left.is_empty()
     and 1 <= decimals <= 4
     and not right.has('.')
-    and money.read_price("{left},{right}") is not none
+    and money.read_price("{left},{right}", allows_p) is not none
 }
 
 fn agreed_currency(in_cell: Currency?, in_heading: Currency?) -> Currency? {

@@ -93,10 +93,13 @@ fn interpret(file: Str, supplier: Str, read: Sheet, known: Corrections) -> Intak
     }
   }
 
-  // **No cost comes through from a file whose name or note says that its prices are in pence.**
+  // **No cost comes through from a file whose name or note says that its prices are in pence,**
+  // unless it's been converted from pence.
   claim if result.verdict is :settled(chosen) and read.notes() returns found {
     if notes.has_pence_note(file, found, chosen.cost) {
-      every entry in result.entries { entry.fate is :set_aside(_) }
+      every entry in result.entries {
+        entry.fate is not :imported(item) or item.figures.is_in_pence
+      }
     }
   }
 

@@ -704,3 +704,62 @@ test "terms without pence don't release a file in pence" {
   memory = with_terms(Terms { discount: :fixed(10) }, Kind { ..plain_kind, has_pence_note: true })
   expect outcomes("In pence\nCode,Price\nA1,450", memory) == [costs.Problem.noted_in_pence.message]
 }
+
+// What's remembered once she has said that the prices in this file are in pence.
+fn after_saying_pence(file: Str, take memory: Memory = Memory.empty()) -> Memory {
+  kind = take_in("acme.csv", file, memory).kind else panic("its columns are settled")
+  memory.set_terms("acme", kind, Terms { is_in_pence: true })
+  memory
+}
+
+test "only terms in pence release a heading, a note or a price in pence" {
+  file = each(
+    "Code,Price (p)\nA1,450",
+    "All prices in cents\nCode,Price\nA1,450",
+    "Code,Price\n,(p)\nA1,450",
+    "Code,Price\nA1,450p",
+    "Account,40213\nCode,Name,Price\nA1,Beans,450 p,",
+  )
+  var memory = after_choosing("acme.csv", [(file, if file.contains("Name") { "3" } else { "2" })])
+  before = take_in("acme.csv", file, memory)
+  expect imported_codes(before).is_empty()
+
+  kind = before.kind else panic("its columns are settled")
+  memory.set_terms("acme", kind, Terms { per: :fixed(100) })
+  expect imported_codes(take_in("acme.csv", file, memory)).is_empty()
+  expect outcomes(file, after_saying_pence(file, memory)).last() == "4.50"
+}
+
+test "in pence, a price can't have a currency beside it" {
+  file = "Code;Price\nA1;95,5p\nA2;{each("£4.50", "£4.50p", "450 GBP", "450gbp", "4,50 €")}"
+  expect outcomes(file, after_saying_pence(file)) == ["0.955", unusable]
+}
+
+test "a price with a p gets every check that it would without one" {
+  plain = each(
+    "Code;Price\nA1;1,250#\nA2;0#\nA3;-5#\nA4;45#",
+    "Code;Price\nA1;1,250#\nA2;4,5#\nA3;4.5#",
+    "Code;Price\nA1;4,5#\nA2;3,2#\nA3;450#",
+    "Code,Name,Price\nA1,Beans,95#\nA2,0,45#",
+    "Code,Name,RRP,Price,Notes\nA1,Beans,600#,400#\nA2,Peas, garden,600#,400#\nA3,Tea,60#,40.5#,New",
+    "Code,Name,Pack,Price,RRP\nA1,Beans,6,40.5#\nA2,Peas, garden,6,40.5#\nA3,Tea,6,40.5#,60#",
+    "Code,Name,Price,Notes\nA1,\"Pizza,450#\nA2,Tray 10\",700#,New\nA3,Tea,95#,New",
+    "Code,Name,Price\nA1,Beans,400#\nGift range,,Selling price\nB1,Hamper,6000#",
+  )
+  [without_p, with_p] = ["", "p"].map(unit => {
+    file = plain.replace("#", unit)
+    outcomes(file, after_saying_pence(file, after_choosing("acme.csv", [(file, "Price")])))
+  }) else panic("there are two")
+
+  expect with_p == without_p
+}
+
+test "a choice between prices in pence that have no headings lapses if they change places" {
+  (low, high) = each(("450p", "600p"), ("45.5p", "59.9p"))
+  file = "A1;Baked beans;{low};{high}\nA2;Mushy peas;{low};{high}"
+  memory = after_saying_pence(file, after_choosing("acme.csv", [(file, "3")]))
+  expect imported_codes(take_in("acme.csv", file, memory)) == ["A1", "A2"]
+
+  swapped = file.replace("{low};{high}", "{high};{low}")
+  expect take_in("acme.csv", swapped, memory).verdict is :in_doubt(_)
+}

@@ -102,7 +102,7 @@ pub fn read_all(
     }
   }
 
-  claim if has_pence_note {
+  claim if has_pence_note and not given.is_in_pence {
     every fate in result { fate is :set_aside(_) }
   }
 
@@ -117,13 +117,14 @@ pub fn read_all(
     stated_mark,
     prices,
     has_pence_note,
+    given.is_in_pence,
   )
   keys = all.map(column => column.key)
-  has_short_rows = sheet.has_short_rows(mapping.cost)
+  has_short_rows = sheet.has_short_rows(mapping.cost, given.is_in_pence)
   List.filled_by(sheet.rows.size, at => {
     cells = sheet.rows[at].cells
     match sheet.layout.roles[at] {
-      :body if has_short_rows and may_have_slipped(cells, sheet, mapping.cost) =>
+      :body if has_short_rows and may_have_slipped(cells, sheet, mapping.cost, given.is_in_pence) =>
         :set_aside(:slipped)
       :body => read_row(cells, mapping, reader, given, keys)
       :left_out(stray) => :set_aside(:layout(stray))
@@ -133,11 +134,12 @@ pub fn read_all(
 
 // A stray separator gives a short row the right width. Its last figure is then under a heading such
 // as "Notes", or its cost is a whole number before a price: a pack size, or the 1 of 1,234.50.
-fn may_have_slipped(cells: [Text], sheet: Sheet, cost: Size) -> Bool {
+fn may_have_slipped(cells: [Text], sheet: Sheet, cost: Size, allows_p: Bool) -> Bool {
   next = cells.get(cost + 1) else return false
   last = cells.size - 1
   precedes_price = money.read_price(cells[cost])?.reading is some(:whole(_))
-    and money.read_price(next)?.reading is some(:decimal(_, _) | :either(_, _, _))
+    and money.read_price(next, allows_p) is some(price)
+    and (price.has_p or price.reading is not :whole(_))
   precedes_price
     or (columns.is_figure(cells[last]) and headings.is_for_text(sheet.layout.headings[last]))
 }
@@ -163,7 +165,7 @@ fn read_row(cells: [Text], mapping: Mapping, reader: Reader, given: Terms, keys:
     is_read_from(item, cells, mapping, reader.known_mark)
   }
 
-  claim if reader.has_pence_note { result is :set_aside(_) }
+  claim if reader.has_pence_note and not reader.allows_pence { result is :set_aside(_) }
 
   code = cell_at(cells, mapping.code)
   if code.is_empty() { return :set_aside(:no_code) }
@@ -174,6 +176,7 @@ fn read_row(cells: [Text], mapping: Mapping, reader: Reader, given: Terms, keys:
   currency = currency_of(price.currency, cell_at(cells, mapping.currency))
     else return :set_aside(:cost(:two_currencies))
 
+  if given.is_in_pence and price.has_currency_in_cell { return :set_aside(:unusable_terms) }
   figures = given.figures_for(keys, cells) catch _ { return :set_aside(:unusable_terms) }
   cost = figures.cost_of(price.amount)
   if cost == 0 { return :set_aside(:unusable_terms) }

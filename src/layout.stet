@@ -245,7 +245,7 @@ fn echoes(cells: [Text], heading: [Text]) -> Bool {
 }
 
 fn is_priced(cells: [Text]) -> Bool {
-  filled_count(cells) >= 2 and cells.any(cell => money.read_price(cell) is not none)
+  filled_count(cells) >= 2 and cells.any(cell => money.read_price(cell, allows_p: true) is not none)
 }
 
 fn filled_count(cells: [Text]) -> Int { cells.count(cell => not cell.is_empty()) }

@@ -39,6 +39,7 @@ data Correction {
 }
 
 data TermOptions {
+  pence: Bool,      // prices are in pence or cents
   per: Text?,       // a price is for X items, where X is a figure or a column's heading
   discount: Text?,  // you get X percent off
   vat: Text?,       // prices include VAT at X percent
@@ -238,7 +239,12 @@ fn correct(file: cli.File, correction: Correction) -> u8 {
 }
 
 fn give_terms(file: cli.File, options: TermOptions) -> u8 {
-  typed = TypedTerms { per: options.per, discount: options.discount, vat: options.vat }
+  typed = TypedTerms {
+    is_in_pence: options.pence,
+    per: options.per,
+    discount: options.discount,
+    vat: options.vat,
+  }
 
   // The file's kind depends on her corrections, so they mustn't change between reading and saving.
   change_memory((edit memory) => {

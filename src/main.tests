@@ -744,3 +744,38 @@ test "terms are shown, and next month's files use them or wait" with scenarios {
     ]
   })
 }
+
+test "terms in pence release a file, and don't reach one that has lost its note" with scenarios {
+  with_tool(() => {
+    write_file(
+      "new/Nash Jan 2027.csv",
+      """
+        All prices in pence
+        Code;Description;Pack;Price
+        N1;Beans;24;1001
+        N2;Peas;12;650p
+        N3;Corn;12;£6.50
+        N4;Rice;;700
+        N5;Jam;6;900
+        N6;Tea;6;1250
+        """,
+    )
+    expect run_command("terms 'new/Nash Jan 2027.csv' --vat 20 --discount 12,5% --per Pack --pence")
+      == CommandResult { stdout: "Remembered for nash. Run the import again to use it.\n" }
+
+    write_file("new/Nash Feb 2027.csv", "Code;Description;Pack;Price\nN7;Oats;12;6.50\n")
+    result = run_command("import new out")
+    used = `  code = "Code", description = "Description", pack = "Pack", cost = "Price"`
+    expect result.exit_code == 1
+    expect result.stdout.lines() == [
+      "Nash Feb 2027.csv: 0 imported, 1 set aside",
+      used,
+      "Nash Jan 2027.csv: 4 imported, 3 set aside",
+      used,
+      "  terms: N1 at 1001.00, in pence, per 24, less 12.5%, less 20% VAT, costs 0.3041",
+      "",
+      "1. Nash Feb 2027.csv: {terms_question}",
+    ]
+    expect costs_from("nash") == ["0.3041", "0.395", "1.0938", "1.5191"]
+  })
+}

@@ -29,7 +29,7 @@ pub type Reading =
   | decimal(Amount, mark: Mark)                                   // 12,50 or 1,250.00
   | either(mark: Mark, if_decimal: Amount, if_thousands: Amount)  // 1,250
 
-pub data Price { reading: Reading, currency: Currency? }
+pub data Price { reading: Reading, currency: Currency?, has_p: Bool = false }
 
 // The number that's spelled by the digits in `text`, whatever is between them.
 pub spec fn digits_value(text: [u8]) -> Int {
@@ -104,14 +104,16 @@ pub spec fn is_plain_price(cell: [u8]) -> Bool {
     and every i in 0..cell.size { i == at or '0' <= cell[i] <= '9' }
 }
 
-// Returns none unless the whole cell is one unsigned price.
-pub fn read_price(cell: [u8]) -> Price? {
+// Returns none unless the whole cell is one unsigned price. With `allows_p` that may be as in 450p,
+// which is read as 450.
+pub fn read_price(cell: [u8], allows_p: Bool = false) -> Price? {
   claim if is_plain_price(cell) { result is not none }
 
   end = (try cell.find_last_where(byte => byte.is_digit())) + 1
   start = try cell.find_where(byte => byte.is_digit() or mark_of(byte) is not none)
-  currency = try read_currency(cell[..start], cell[end..])
-  Price { reading: try read_number(cell, start, end), currency: currency.stated }
+  has_p = allows_p and trim_spaces(cell[end..]) is ['p']
+  currency = try read_currency(cell[..start], if has_p { [] } else { cell[end..] })
+  Price { reading: try read_number(cell, start, end), currency: currency.stated, has_p }
 }
 
 // The amount that a reading stands for, given the decimal mark that its supplier is known to use.
@@ -125,7 +127,7 @@ pub fn Reading.amount(self, known_mark: Mark?) -> Amount? {
 }
 
 // Returns the cell's price as an amount, or none if it has none or needs `known_mark` to tell.
-pub fn read_amount(cell: [u8], known_mark: Mark?) -> Amount? {
+pub fn read_amount(cell: [u8], known_mark: Mark?, allows_p: Bool = false) -> Amount? {
   // **An amount is exactly what its cell says,** with a point, a comma or neither.
   claim if result is some(amount) { worth(cell, known_mark) == amount.units }
 
@@ -148,7 +150,7 @@ pub fn read_amount(cell: [u8], known_mark: Mark?) -> Amount? {
     }
   }
 
-  (try read_price(cell)).reading.amount(known_mark)
+  (try read_price(cell, allows_p)).reading.amount(known_mark)
 }
 
 // Writes an amount with a decimal point, and with two places unless it needs more.

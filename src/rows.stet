@@ -59,7 +59,8 @@ fn trusted_cells(record: Record, separator: Str) -> List<Text> {
 fn has_swallowed_price(cell: Str, separator: Str) -> Bool {
   (first_line, some(_)) = cell.cut('\n') else return false
   (_, some(later_cells)) = first_line.cut_text(separator) else return false
-  later_cells.split_text(separator).any(piece => money.read_price(piece) is not none)
+  later_cells.split_text(separator)
+    .any(piece => money.read_price(piece, allows_p: true) is not none)
 }
 
 // Trims the text, and turns each run of white space in it into one space.

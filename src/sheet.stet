@@ -52,10 +52,12 @@ pub fn Sheet.body(self) -> List<List<Text>> {
 }
 
 // Whether a row has a price in this column and then stops short, as when blank cells are left off.
-pub fn Sheet.has_short_rows(self, cost: Size) -> Bool {
+pub fn Sheet.has_short_rows(self, cost: Size, allows_p: Bool) -> Bool {
   for at, row in @rows {
     is_short = @layout.roles[at] is :left_out(:misshapen) and row.cells.size < @layout.headings.size
-    if is_short and row.cells.get(cost) is some(cell) and money.read_price(cell) is not none {
+    if is_short
+        and row.cells.get(cost) is some(cell)
+        and money.read_price(cell, allows_p) is not none {
       return true
     }
   }
