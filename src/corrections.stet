@@ -41,6 +41,9 @@ pub fn Memory.correct(edit self, supplier: Str, choices: [Choice], decimal_mark:
     and now.decimal_mark == (decimal_mark else (old self).about(supplier).decimal_mark)
     and (choices.is_empty() or now.choices.last() == choices.last())
 
+  // **Correcting a column changes no terms.**
+  claim @about(supplier).terms == (old self).about(supplier).terms
+
   edit known = @suppliers.get_or_insert(supplier, Corrections {})
   for choice in choices {
     known.choices.retain(earlier => not choice.replaces(earlier))
@@ -51,6 +54,19 @@ pub fn Memory.correct(edit self, supplier: Str, choices: [Choice], decimal_mark:
 }
 
 pub fn Memory.set_terms(edit self, supplier: Str, kind: Kind, given: Terms) {
+  // **The terms replace those for that supplier and kind of file,** and nothing else changes.
+  claim @about(supplier).terms.get(kind) == given
+  claim every other: Kind {
+    other == kind
+      or @about(supplier).terms.get(other) == (old self).about(supplier).terms.get(other)
+  }
+
+  claim @about(supplier).choices == (old self).about(supplier).choices
+    and @about(supplier).decimal_mark == (old self).about(supplier).decimal_mark
+  claim every other: Text {
+    other == supplier or @suppliers.get(other) == (old @suppliers).get(other)
+  }
+
   @suppliers.get_or_insert(supplier, Corrections {}).terms[kind] = given
 }
 

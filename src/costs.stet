@@ -23,7 +23,7 @@ pub data Cost { amount: Amount, currency: Currency?, has_currency_in_cell: Bool 
 // What a file shows about its costs as a whole.
 pub type Reader {
   pub readonly at: Size,
-  column: Column,
+  pub readonly column: Column,
   pub readonly is_comma_separated: Bool,
   pub readonly known_mark: Mark?,
   pub readonly has_pence_note: Bool,
@@ -48,6 +48,7 @@ pub fn Reader.new(
 ) -> Reader {
   claim result.at == at and result.is_comma_separated == (separator == ",")
   claim result.has_pence_note == has_pence_note and result.allows_pence == allows_pence
+  claim result.column.heading == column.heading
   claim result.known_mark is none or result.known_mark == stated_mark
 
   var marks = marks_in(body, [at], allows_pence)
@@ -83,7 +84,7 @@ pub fn Reader.read(self, cells: [Text]) -> Cost fails Problem {
     @known_mark == :point
   }
 
-  claim if @has_pence_note and not @allows_pence { fails }
+  claim if (@has_pence_note or @column.heading.is_in_pence) and not @allows_pence { fails }
 
   cell = cells[@at]
   if cell.is_empty() { fail Problem.blank }

@@ -9,7 +9,7 @@ import ./mapping { Verdict }
 import ./notes { Warnings }
 import ./sheet { Sheet }
 import ./suppliers
-import ./terms { Kind }
+import ./terms { Kind, Terms }
 
 // One row of one file. It covers lines[start..end], which `text` repeats.
 pub data Entry {
@@ -82,7 +82,7 @@ fn interpret(file: Str, supplier: Str, read: Sheet, known: Corrections) -> Intak
       and (entry.start, entry.end) == (read.rows[at].start, read.rows[at].end)
   }
 
-  // **An item's cost is what its own row says in the column that was settled,** and the heading
+  // **An item's price is what its own row says in the column that was settled,** and the heading
   // that's given beside it is that column's.
   claim every at, entry in result.entries {
     if entry.fate is :imported(item) {
@@ -90,6 +90,37 @@ fn interpret(file: Str, supplier: Str, read: Sheet, known: Corrections) -> Intak
         and read.layout.roles[at] is :body
         and items.is_read_from(item, read.rows[at].cells, chosen, known.decimal_mark)
         and read.layout.headings.get(chosen.cost) == entry.cost_heading
+    }
+  }
+
+  // A file's kind is its cost column, and whether it has a note about pence and one about VAT.
+  claim if result.verdict is :settled(chosen) and read.notes() returns found {
+    result.kind is some(kind)
+      and kind.cost == result.columns[chosen.cost].key
+      and kind.has_pence_note == notes.has_pence_note(file, found, chosen.cost)
+      and kind.has_vat_note == not result.warnings.vat.is_empty()
+  }
+
+  // **Its cost is that price with exactly the terms for its kind of file,** or with none if she
+  // has given the supplier none. So nothing comes through from a kind that has no terms.
+  claim every at, entry in result.entries {
+    if entry.fate is :imported(item) {
+      result.kind is some(kind)
+        and (if known.terms.is_empty() { some(Terms {}) } else { known.terms.get(kind) })
+          is some(given)
+        and items.has_terms(
+          item,
+          given,
+          result.columns.map(column => column.key),
+          read.rows[at].cells,
+        )
+    }
+  }
+
+  // **A price that's headed as pence never comes through as pounds.**
+  claim if result.verdict is :settled(chosen) and result.columns[chosen.cost].heading.is_in_pence {
+    every entry in result.entries {
+      entry.fate is not :imported(item) or item.figures.is_in_pence
     }
   }
 

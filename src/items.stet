@@ -69,6 +69,11 @@ pub spec fn is_read_from(item: Item, cells: [Text], mapping: Mapping, mark: Mark
     and is_copied(item.barcode, cells, mapping.barcode)
 }
 
+// Whether the item's cost is its price, with just these terms applied for its own row.
+pub spec fn has_terms(item: Item, given: Terms, keys: [Text], cells: [Text]) -> Bool {
+  given.come_to(keys, cells, item.figures) and item.figures.work_out_to(item.quoted, item.cost)
+}
+
 spec fn is_copied(field: Text, cells: [Text], column: Size?) -> Bool {
   at = column else return field.is_empty()
   at < cells.size and (cells[at] == field or cells[at] == "=\"" + field + "\"")
@@ -102,7 +107,14 @@ pub fn read_all(
     }
   }
 
-  claim if has_pence_note and not given.is_in_pence {
+  claim every at in 0..result.size {
+    if result[at] is :imported(item) {
+      item.figures.is_in_pence == given.is_in_pence
+        and has_terms(item, given, all.map(column => column.key), sheet.rows[at].cells)
+    }
+  }
+
+  claim if (has_pence_note or all[mapping.cost].heading.is_in_pence) and not given.is_in_pence {
     every fate in result { fate is :set_aside(_) }
   }
 
@@ -165,7 +177,11 @@ fn read_row(cells: [Text], mapping: Mapping, reader: Reader, given: Terms, keys:
     is_read_from(item, cells, mapping, reader.known_mark)
   }
 
-  claim if reader.has_pence_note and not reader.allows_pence { result is :set_aside(_) }
+  claim if result is :imported(item) { has_terms(item, given, keys, cells) }
+  claim if (reader.has_pence_note or reader.column.heading.is_in_pence)
+      and not reader.allows_pence {
+    result is :set_aside(_)
+  }
 
   code = cell_at(cells, mapping.code)
   if code.is_empty() { return :set_aside(:no_code) }

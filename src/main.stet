@@ -225,7 +225,7 @@ fn correct(file: cli.File, correction: Correction) -> u8 {
     supplier == suppliers.name_from(base_name(file.text())) and mark == correction.decimal
   }
 
-  claim Memory.forget never called
+  claim Memory.forget never called and Memory.set_terms never called
 
   given = correction.answers()
   if given.is_empty() and correction.decimal is none {
@@ -239,6 +239,11 @@ fn correct(file: cli.File, correction: Correction) -> u8 {
 }
 
 fn give_terms(file: cli.File, options: TermOptions) -> u8 {
+  // **Terms are saved under the supplier that the file's name gives.**
+  claim before Memory.set_terms(_, supplier, _, _) {
+    supplier == suppliers.name_from(base_name(file.text()))
+  }
+
   typed = TypedTerms {
     is_in_pence: options.pence,
     per: options.per,

@@ -66,8 +66,43 @@ pub fn Terms.fit(self, keys: [Text]) -> Bool {
     and (@vat is not some(:column(vat)) or keys.has(vat))
 }
 
+// Whether a row has exactly these terms, with each figure as it was given or as its own cell says.
+pub spec fn Terms.come_to(self, keys: [Text], cells: [Text], figures: Figures) -> Bool {
+  has_per = match @per {
+    none => figures.per is none
+    some(:fixed(per)) => figures.per == per
+    some(:column(key)) => figures.per is not none
+      and cell_under(key, keys, cells) is some(cell)
+      and figures.per == read_per(cell)
+  }
+
+  has_discount = match @discount {
+    none => figures.discount is none
+    some(:fixed(discount)) => figures.discount == discount
+    some(:column(key)) => figures.discount is not none
+      and cell_under(key, keys, cells) is some(cell)
+      and figures.discount == read_discount_cell(cell)
+  }
+
+  has_vat = match @vat {
+    none => figures.vat is none
+    some(:fixed(vat)) => figures.vat == vat
+    some(:column(key)) => figures.vat is not none
+      and cell_under(key, keys, cells) is some(cell)
+      and figures.vat == read_percent_cell(cell)
+  }
+
+  figures.is_in_pence == @is_in_pence and has_per and has_discount and has_vat
+}
+
+spec fn cell_under(key: Text, keys: [Text], cells: [Text]) -> Text? {
+  cells.get(try keys.find(key))
+}
+
 // `cells` is a row of a file that the terms fit.
 pub fn Terms.figures_for(self, keys: [Text], cells: [Text]) -> Figures fails BadFigure {
+  claim if succeeds { @come_to(keys, cells, result) }
+
   Figures {
     is_in_pence: @is_in_pence,
     per: figure_from(@per, keys, cells, read_per),
