@@ -18,3 +18,9 @@ grep -qF 'big.csv: 199800 imported, 201 set aside' summary
 [ "$(wc -l < list/prices.csv)" -eq 199801 ]
 [ "$(wc -l < list/set-aside.csv)" -eq 203 ]
 grep -qF 'big,A199999,"Item 199999, large",12 x 400g,20.99,' list/prices.csv
+
+# With terms, each of those rows still comes through.
+"$PROGRAM" terms in/big.csv --pence --per 4 --discount 12.5 --vat 20 > /dev/null
+"$PROGRAM" import in list > summary
+grep -qF 'big.csv: 199800 imported, 201 set aside' summary
+grep -qF 'big,A199999,"Item 199999, large",12 x 400g,0.0383,' list/prices.csv
