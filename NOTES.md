@@ -61,7 +61,7 @@
   most rows end in the same extra separators.
 - In a file that has short rows, a row of the right width is set aside too if it ends in a figure under
   a heading such as `Notes` or `Barcode`, or if its cost is a whole number just before a price with
-  decimals, as in an unquoted `1,234.50`.
+  decimals, as in an unquoted `1,234.50`. Under `--pence`, a price with a `p` counts as one.
 - Only a file's largest table is imported. Rows under different headings are set aside, even if just
   one price is headed anew, as by `Gift range,,Selling price`. They raise a question, whether they
   come before that table or after it.

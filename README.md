@@ -14,7 +14,7 @@ That prints the columns that it used for each file, and writes three files into 
 
 | File | What's in it |
 |-|-|
-| `prices.csv` | Every item that came through, with the heading, file and line that its cost is from |
+| `prices.csv` | Every item that came through, with its cost, where that's from, its quoted price and its terms |
 | `set-aside.csv` | Every other row, as the supplier wrote it, with the reason |
 | `questions.txt` | The questions, which are printed too |
 
@@ -43,6 +43,34 @@ put the supplier's name in it. Any other name that two suppliers share, such as 
 
 It exits with 0 if there are no questions, 1 if there are some, and 2 if it couldn't do the job.
 
+## What you really pay
+If a supplier's prices aren't what you pay for one item, give your terms for one of their files:
+
+    pricelist terms 'in/Lark Jan 2027.csv' --discount 'Discount %' --vat 20
+
+| Option | What it says |
+|-|-|
+| `--pence` | Prices are in pence or cents, and may be written as `450p` |
+| `--per X` | A price is for X items, a whole number from 1 |
+| `--discount X` | You get X percent off |
+| `--vat X` | Prices include VAT at X percent |
+
+X is a figure, or else the heading of a column that has each row's figure. A percentage is from 0 to
+under 100, with at most two decimals. Answer any question about the file's columns first.
+
+The terms are applied together, and the cost is rounded once, half up, to four places. `prices.csv`
+keeps the price under `Quoted` and the row's figures under `Terms`, and the summary shows each file's
+first item, as in `terms: L1 at 12.00, less 25%, costs 9.00`.
+
+A blank discount cell is 0. A row is set aside if another figure is blank, if any is bad, if its cost
+rounds to zero, or if its price has a currency beside it under `--pence`. So is one with a percentage
+such as `0.25` and no `%`, since that may mean 25%.
+
+Terms are remembered for the supplier and the kind of file. Files are of one kind if they have the same
+cost column, and agree on having a note about pence and on having one that VAT is included. Once a
+supplier has terms, a file of another kind waits for its own, as does one that lacks a column they name.
+Giving terms replaces those for that kind, so no options means "as quoted". `forget` drops them all.
+
 ## How it decides
 - **The dialect.** Python's `csv.Sniffer` guesses, and `csv.reader` splits, in a sandbox. The guess
   stands if it gives known headings over rows of one width, with no quotes left on them. Otherwise
@@ -55,17 +83,23 @@ It exits with 0 if there are no questions, 1 if there are some, and 2 if it coul
   no other column could be it. A column with even one amount is a rival unless its whole heading
   plainly names something else, as `RRP inc VAT`, `Net Weight (kg)` and `Discount %` do.
   `RRP less 30%`, `Per Kg` and `Buying Group` don't.
-- **Notes.** A note counts wherever it stands. One that says prices are in pence or cents sets every
-  cost aside, whatever you've answered. One that says they include VAT, or speaks of retail, raises the
-  question about the cost. Retail is excused only by a heading such as `Cost` or `Trade price`, beside a
-  retail column. Your answer covers the notes that were in that file, so a new warning is asked about.
+- **Notes.** A note counts wherever it stands, and so does the file's name. One that says prices are in
+  pence or cents sets every cost aside, until you give `--pence`. One that says they include VAT, or
+  speaks of retail, raises the question about the cost. Retail is excused only by a heading such as
+  `Cost` or `Trade price`, beside a retail column. Your answer covers the notes that were in that file,
+  so a new warning is asked about.
 - **The decimal mark.** `12,50` and `1.234,50` have one reading. `1,250` has two, so it waits until
   you've given that supplier's mark.
 
 ## Limits
 Each of these can put a wrong cost in the list, with no question.
 - **Notes in other words aren't understood,** such as `Prices in p`, `VAT is included` or
-  `inkl. MwSt`. A file's name is read for retail, but not for pence or VAT.
+  `inkl. MwSt`.
+- **Terms outlast a change that no note or heading shows.** If a supplier moves from pence to pounds,
+  or starts to take off your discount, under the same heading and notes, your old terms still apply.
+- **Words in a name make another supplier.** `Quay inc VAT.csv` has none of the terms for `Quay.csv`.
+- **A figure that a comma split** can go unnoticed in a row that also lacks its last cell, so that an
+  unquoted discount of `12,5` is 12, and a per of `1,000` is 1.
 - **Whole numbers under an unknown heading** aren't a rival to a price with decimals. With `Price` 6.50
   beside `Yours` 4, you're asked at most about the pack size, and `Price` is imported.
 - **A lost comma** isn't always noticed. 45 comes through among costs of 0,42, and so does 450 in a file
@@ -74,6 +108,12 @@ Each of these can put a wrong cost in the list, with no question.
   headings are all in unknown words. Those rows are imported as items, as is `Carriage,,7.50`.
 - **A number from 1 to 31 just before a month and year is the day,** so `Depot 6 Jan 2027` is `depot`,
   and shares its answers with `Depot 7 Jan 2027`. Write `Depot 6 2027-01`.
+
+These two hold a file back needlessly.
+- **"In pence" counts whatever it's said of.** `Deposit in pence` in a note stops every cost. Edit the
+  file to release them, since `--pence` would divide them all by 100.
+- **A first retail note reopens your answer** about the cost, once, even if `Cost` beside `RRP` would
+  excuse it in a file that you'd never answered about.
 
 ## What's proved
 The proofs start from a file's cells, once they're split and their spaces are tidied, and end at the
@@ -85,28 +125,35 @@ found, so telling items from notes, headings and second tables is only tested.
   chosen between those two before. Unless you chose it, the cost's heading reads as a cost or a plain
   price, and has no word for retail. Which cells read as prices, what headings mean, rivals such as
   `4.20/kg`, `4.20*` and whole numbers are only tested.
-- **Notes.** No cost comes through from a file in which a note was found to say pence or cents. A file
-  with a retail or VAT warning is settled only if, for each warning, you chose that column in a file
-  that had it, or else it's about retail, and the cost is headed as yours beside a retail column. An
-  answer records just its own file's warnings. Finding the notes, what their words mean, and which two
-  are the same note are only tested.
+- **Notes.** If a file's name, a note or the cost's heading was found to say pence or cents, a price
+  comes through only under `--pence`, divided by 100. A file with a retail or VAT warning is settled
+  only if, for each warning, you chose that column in a file that had it, or else it's about retail,
+  and the cost is headed as yours beside a retail column. An answer records just its own file's
+  warnings. Finding the notes, what their words mean, and which two are the same note are only tested.
 - **Doubts.** Nothing is imported from a file whose columns are in doubt. Such a file raises a question,
   as does one that wasn't read, and the import then doesn't exit with 0. The questions' words and
   commands, and the questions about rows, are only tested.
-- **An item.** Its code, description, pack size, barcode and cost are from its own row, in the columns
+- **An item.** Its code, description, pack size, barcode and price are from its own row, in the columns
   that were settled. Its currency is only tested.
-- **Its cost.** That's above zero, and is exactly what the cell's digits say, rounded half up to four
+- **Its quoted price.** That's exactly what the cell's digits say, rounded half up to four
   places. So `4.50` and `4,50` are never 450, whatever mark is remembered. A cell with two readings,
   such as `1,250`, is read only by the mark that you gave. In a comma-separated file, neither half of
   an unquoted `0,45` is taken, unless you said that the supplier uses points. Other splits, cells that
   a stray separator moved, a comma that was lost, ignoring a mark that the file contradicts, and
-  refusing signs, units and pence are only tested.
+  refusing signs, units and `450p` are only tested.
+- **Its cost.** That's above zero, and is the quoted price with exactly the terms that are saved for
+  that supplier and kind of file, each applied once, and rounded once. A figure from a column is from
+  the item's own row. If the supplier has no terms, it's as quoted. If they have some, but none for
+  this kind, nothing comes through. Giving terms changes no other kind's or supplier's, and correcting
+  a column changes none. Reading a figure from a cell or from your command, finding the column that
+  you named, saving terms under that file's kind, the question about terms and the words under
+  `Terms` are only tested.
 - **Repeats.** No supplier, code and pack size is in the list twice. Of the rows that would otherwise
   come through, the first does if they agree on the cost and currency, and none does if they don't.
 - **The tables.** Each file in the folder that isn't hidden is read or reported. Each line that isn't
   blank, in a file that's read, is in exactly one row. That row goes to `prices.csv` once, with
-  exactly its cost under `Cost`, or else to `set-aside.csv` with a reason. Python's part in that is
-  checked on every call, and a file is refused if its rows don't add up.
+  exactly its cost under `Cost` and its price under `Quoted`, or else to `set-aside.csv` with a reason.
+  Python's part in that is checked on every call, and a file is refused if its rows don't add up.
 - **Corrections.** A file is read with what's saved for the supplier that its name gives, and with
   nothing else. Correcting or forgetting one supplier changes no other's, and an import changes none.
   A remembered column is used only if every candidate now was a candidate then, and a file isn't
@@ -128,4 +175,4 @@ wrong, so that a clear file is settled, and that its sound rows come through, is
 made-up files. So are saving corrections through a crash, and two commands at once. The program's
 limits, enforced as it runs, let it write only to the output folder and its corrections.
 
-A file of 300,000 rows takes about 5 seconds and 460 MB.
+A file of 300,000 rows takes about 5 seconds and 500 MB, with terms or without.
