@@ -1,12 +1,14 @@
 # Notes
 
 ## Open questions about the spec
-1. Does `terms FILE` with no options count as giving that supplier terms? It does, so their other
-   kinds of file then wait for terms too.
-2. Should "in pence" or "inc VAT" in a file's name be dropped from the supplier's? It isn't, so
-   `Quay inc VAT.csv` is from `quay inc vat`, and has none of `quay`'s terms or answers.
-3. Under `--pence`, is a currency in the heading, or in a currency column, "beside" the price? Only
-   one in the price's own cell is, so 450 under `Price GBP` costs 4.50.
+1. Should a name that she has given take a file whose name is only dates, versions and words for a
+   price list? It doesn't, since rule 7 comes first. After `supplier May`, `May offers.csv` is from
+   `may`, but `May prices.csv` is still set aside.
+2. What if a name that she has given starts with what looks like a date? It matches if it goes on
+   past that date. So `may 21 foods` takes `May 21 Foods.csv`, but `may` doesn't take
+   `May 2027 Tarn.csv`.
+3. Should a new name take over the corrections and terms of the suppliers whose files it takes? It
+   doesn't. What's saved for `tarn offers` isn't used for `tarn`, and is back after `forget tarn`.
 
 ## Rules that must always hold
 1. If two columns could both be my cost, I'm asked, whatever other words are in their headings, and
@@ -24,6 +26,8 @@
 9. My answer about the cost never covers a retail or VAT warning that I haven't answered for.
 10. A cost is its own row's price, with exactly the terms that I gave for that supplier and kind of
     file, each applied once. Without terms, it's as quoted.
+11. A file is from the same supplier for `import`, `correct` and `terms`.
+12. Until I give a name, every file is read as before.
 
 ## Other rules
 ### Files
@@ -41,6 +45,8 @@
   or the date has a day already. So `Depot 6 (Jan 2027)` and `Depot 6 January 3 2027` are `depot 6`.
 - A date such as `6-1-27` needs the same gap twice, so `Store 7-11 2027` is `store 7 11`.
 - `Fisher Price` is `fisher`, and `J.Smith` and `J.Jones`, with no extension, are both `j`.
+- "In pence" and "inc VAT" aren't dropped from a supplier's name, so `Quay inc VAT.csv` is from
+  `quay inc vat` until she gives the name `quay`.
 - A file that can't be read is reported as that, whatever its name.
 - A file may be in UTF-8, Windows-1252, or UTF-16 with a byte-order mark. Its separator may be a
   comma, a semicolon, a tab, `|`, `~` or `:`. Columns that are lined up with spaces aren't read.
@@ -50,6 +56,14 @@
 - A supplier's file that's a link out of the folder isn't read. While there is one, the import is
   refused if it would replace a file in OUT that isn't from an earlier import.
 - The CSV files have a byte-order mark, and a `'` before any cell that a spreadsheet would run.
+
+### Names that she gives
+- Words are split at spaces, `-`, `_` and `.` alone, and a file's extension isn't one of them.
+- The longer name is the one with more words. In a tie, one that follows the file's date wins.
+- A given name changes no warning in a file's name. Her answer for `Tarn RRP.csv` covers
+  `Tarn RRP v2.csv` but not `Tarn RRP offers.csv`, whether she has named `tarn` or `tarn rrp`.
+- `forget` takes a given name in any spelling that `supplier` does, as in `forget Tarn-Hill`. Any other
+  supplier has to be written as in prices.csv, apart from capitals.
 
 ### Rows
 - Blank lines aren't rows. Notes and headings are, so they're in set-aside.csv, though the printed
@@ -104,6 +118,9 @@
   side of its point or comma, and may have a space before its `%`. `--discount 0.25` is 0.25%.
 - A number is never a column's place, so `--per 3` is for three items. A heading is matched whatever
   its capitals, and is refused if two columns have it. If two have it later, the file waits for terms.
+- `terms FILE` with no options counts as giving terms, so the supplier's other kinds of file wait.
+- Under `--pence`, only a currency in the price's own cell sets a row aside, so 450 under `Price GBP`
+  costs 4.50.
 - A price is checked before its terms, so a row with both a bad price and a bad figure has the price's
   reason.
 - Under `--pence`, `450p` and `450 p` are read and checked as `450` is, so an unquoted `12,650p` waits
@@ -126,6 +143,6 @@
 - A remembered decimal mark is ignored for a file in which any cost plainly has the other mark, as
   `4,50` and `9,-` do. If no cost shows a mark, the other columns that are headed as prices count. If a
   file has both, its costs with two readings are set aside, and no answer releases them.
-- What's saved under a name with no supplier in it, such as `price`, is never used, but `forget`
-  can drop it.
+- What's saved under a name with no supplier in it, such as `price`, isn't used unless she gives
+  that name, but `forget` can drop it.
 - Damaged corrections stop every command, and are never overwritten.
