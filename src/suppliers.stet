@@ -8,6 +8,30 @@ const date_punctuation = ascii_set("(),")
 // A file's name has nothing in it but what any supplier might put there.
 pub data Unnamed {}
 
+// A supplier's name as the buyer typed it, with nothing dropped. It's none if there are no words.
+pub fn given_name(typed: Str) -> Text? {
+  words = split_words(typed)
+  if words.is_empty() { none } else { words.join(" ") }
+}
+
+// The longest of the `given` names that the file's name starts with, or else the one in it.
+pub fn sender_of(file_name: Str, given: Set<Text>) -> Text {
+  own_name = name_from(file_name)
+  words = words_in(file_name)
+  date_size = leading_date_size(words, file_name)
+  for size in reverse 1..=words.size {
+    // What looks like a date isn't skipped if it's just a part of the name, as in "May 21 Foods".
+    for start in [date_size, 0] {
+      if date_size < start + size <= words.size {
+        name = words[start..start + size].join(" ")
+        if given.has(name) { return name }
+      }
+    }
+  }
+
+  own_name
+}
+
 // Drops the extension, a date at the start, and dates and words such as "prices" at the end. It
 // keeps anything else, since mixing up two suppliers is worse than asking a question twice.
 pub fn name_from(file_name: Str) -> Text {
@@ -38,11 +62,15 @@ pub fn name_from(file_name: Str) -> Text {
   }
 }
 
-// In lower case, and without the extension.
+// Without the extension.
 fn words_in(file_name: Str) -> List<Text> {
-  stem = if file_name.cut_last('.') is (before, some(_)) { before } else { file_name }
+  split_words(if file_name.cut_last('.') is (before, some(_)) { before } else { file_name })
+}
+
+// In lower case.
+fn split_words(text: Str) -> List<Text> {
   unicode
-    .split_where(unicode.lower(unicode.nfc(stem)), char => char is ' ' | '-' | '_' | '.')
+    .split_where(unicode.lower(unicode.nfc(text)), char => char is ' ' | '-' | '_' | '.')
     .filter(word => not word.is_empty())
     .map(word => Text(word))
 }
