@@ -19,7 +19,11 @@ pub data Corrections {
   terms: Map<Kind, Terms> = Map(),
 }
 
-pub type Memory { pub readonly suppliers: Map<Text, Corrections> = Map() }
+pub type Memory {
+  pub readonly suppliers: Map<Text, Corrections> = Map(),
+  pub readonly names: Set<Text> = Set(),  // These are the names that she has given.
+}
+
 pub Memory is Json { is_saved = true }
 
 pub type Recall = never_asked | chosen(Size?) | outdated
@@ -29,6 +33,8 @@ pub fn Memory.empty() -> Memory { Memory {} }
 pub fn Memory.about(self, supplier: Str) -> Corrections {
   @suppliers.get(supplier) else Corrections {}
 }
+
+pub fn Memory.add_name(edit self, name: Str) { @names.add(name) }
 
 pub fn Memory.correct(edit self, supplier: Str, choices: [Choice], decimal_mark: Mark?) {
   // A correction never reaches another supplier.

@@ -51,12 +51,12 @@ pub fn take_in(file: Str, contents: [u8], memory: Memory = Memory.empty()) -> In
 
   // **A name that gives no supplier imports nothing.**
   claim if succeeds {
-    result.file == file and result.supplier == suppliers.name_from(file)
+    result.file == file and result.supplier == suppliers.sender_of(file, memory.names)
   }
 
   // **A file is read with its own supplier's corrections, and no other's.**
-  claim before interpret(_, supplier, read, known) {
-    supplier == suppliers.name_from(file)
+  claim before interpret(_, _, supplier, read, known) {
+    supplier == suppliers.sender_of(file, memory.names)
       and known == (memory.suppliers.get(supplier) else Corrections {})
       and read.lines == lines.decode(contents)
   }
@@ -65,12 +65,12 @@ pub fn take_in(file: Str, contents: [u8], memory: Memory = Memory.empty()) -> In
 
   // The contents come first, so that a file that can't be read is reported as that.
   read = sheet.read(contents)
-  supplier = suppliers.name_from(file)
-  interpret(file, supplier, read, memory.about(supplier))
+  supplier = suppliers.sender_of(file, memory.names)
+  interpret(file, suppliers.name_from(file), supplier, read, memory.about(supplier))
 }
 
 // This is given one supplier's corrections, and not the whole memory, so it can't use another's.
-fn interpret(file: Str, supplier: Str, read: Sheet, known: Corrections) -> Intake {
+fn interpret(file: Str, own_name: Str, supplier: Str, read: Sheet, known: Corrections) -> Intake {
   claim accounts_for(result.entries, read.lines)
 
   // Each row has an entry, which says where it came from.
@@ -171,7 +171,7 @@ fn interpret(file: Str, supplier: Str, read: Sheet, known: Corrections) -> Intak
     result.columns == described
   }
 
-  claim if notes.warnings_in(file, supplier, read.notes()) returns found {
+  claim if notes.warnings_in(file, own_name, read.notes()) returns found {
     result.warnings == found
   }
 
@@ -181,7 +181,7 @@ fn interpret(file: Str, supplier: Str, read: Sheet, known: Corrections) -> Intak
 
   all = columns.describe_all(read.layout.headings, read.body())
   all_notes = read.notes()
-  warnings = notes.warnings_in(file, supplier, all_notes)
+  warnings = notes.warnings_in(file, own_name, all_notes)
   verdict = mapping.decide(all, warnings, known)
   Outcome { fates, cost_heading, kind, awaits_terms } = match verdict {
     :settled(chosen) => {

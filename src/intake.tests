@@ -763,3 +763,30 @@ test "a choice between prices in pence that have no headings lapses if they chan
   swapped = file.replace("{low};{high}", "{high};{low}")
   expect take_in("acme.csv", swapped, memory).verdict is :in_doubt(_)
 }
+
+test "a given name brings that supplier's corrections and terms to a file" {
+  var memory = with_terms(Terms { discount: :fixed(20) })
+  memory.correct("acme", [], :comma)
+  file = "Code;Price\nA1;1,250\n"
+  expect imported_codes(take_in("Acme offers.csv", file, memory)).is_empty()
+
+  memory.add_name("acme")
+  entry = take_in("Acme offers.csv", file, memory).entries[1]
+  expect entry.supplier == "acme"
+  expect entry.fate is :imported(item) and money.format(item.cost) == "1.00"
+  expect imported_codes(take_in("North Acme.csv", file, memory)).is_empty()
+}
+
+test "a given name doesn't change which warnings in a file's name an answer covers" {
+  warning = each("rrp", "inc vat")
+  name = each<Text>("acme", "acme {warning}")
+  file = "Code,Price\nA1,4.50\n"
+  var memory = Memory.empty()
+  memory.add_name(name)
+  read = take_in("Acme {warning} Jan 2027.csv", file, memory)
+  given = [answers.Answer { field: :cost, column: "Price" }]
+  memory.correct(name, answers.to_choices(read, given), none)
+
+  expect imported_codes(take_in("Acme {warning} Q2 2027 v2.txt", file, memory)) == ["A1"]
+  expect take_in("Acme {warning} from today.csv", file, memory).verdict is :in_doubt(_)
+}

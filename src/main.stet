@@ -221,8 +221,9 @@ fn correct(file: cli.File, correction: Correction) -> u8 {
   // **A correction is saved under the supplier that the file's name gives,** so a name that gives
   // none saves nothing.
   claim before change_memory(_) { suppliers.name_from(base_name(file.text())) succeeds }
-  claim before Memory.correct(_, supplier, _, mark) {
-    supplier == suppliers.name_from(base_name(file.text())) and mark == correction.decimal
+  claim before Memory.correct(memory, supplier, _, mark) {
+    supplier == suppliers.sender_of(base_name(file.text()), memory.names)
+      and mark == correction.decimal
   }
 
   claim Memory.forget never called and Memory.set_terms never called
@@ -234,14 +235,19 @@ fn correct(file: cli.File, correction: Correction) -> u8 {
 
   read = take_in_named(file, Memory.empty())
   choices = answers.to_choices(read, given) catch refusal { refuse(refusal.message) }
-  change_memory((edit memory) => memory.correct(read.supplier, choices, correction.decimal))
-  confirm(read.supplier)
+
+  // The supplier depends on her names, so they mustn't change between finding it and saving.
+  confirm(change_memory((edit memory) => {
+    sender = suppliers.sender_of(read.file, memory.names) catch _ { panic("the file was taken in") }
+    memory.correct(sender, choices, correction.decimal)
+    sender
+  }))
 }
 
 fn give_terms(file: cli.File, options: TermOptions) -> u8 {
   // **Terms are saved under the supplier that the file's name gives.**
-  claim before Memory.set_terms(_, supplier, _, _) {
-    supplier == suppliers.name_from(base_name(file.text()))
+  claim before Memory.set_terms(memory, supplier, _, _) {
+    supplier == suppliers.sender_of(base_name(file.text()), memory.names)
   }
 
   typed = TypedTerms {
@@ -252,13 +258,12 @@ fn give_terms(file: cli.File, options: TermOptions) -> u8 {
   }
 
   // The file's kind depends on her corrections, so they mustn't change between reading and saving.
-  change_memory((edit memory) => {
+  confirm(change_memory((edit memory) => {
     read = take_in_named(file, memory)
     (kind, given) = answers.to_terms(read, typed) catch refusal { refuse(refusal.message) }
     memory.set_terms(read.supplier, kind, given)
-  })
-
-  confirm(suppliers.name_from(base_name(file.text())) catch _ { panic("the file was taken in") })
+    read.supplier
+  }))
 }
 
 fn take_in_named(file: cli.File, memory: Memory) -> Intake {
@@ -321,14 +326,18 @@ fn load_memory() -> Memory {
   decode_memory(saved)
 }
 
-fn change_memory<E>(change: readonly fn(edit Memory) fails E) {
+// Returns what `change` does, once the change is saved.
+fn change_memory<T, E>(change: readonly fn(edit Memory) -> T fails E) -> T {
   folder = memory_folder()
   io.make_folders(folder)
+  var outcome: T? = none
   io.update("{folder}/corrections.json", saved => {
     var memory = if saved is some(contents) { decode_memory(contents) } else { Memory.empty() }
-    change(edit memory)
+    outcome = change(edit memory)
     json.pretty(json.encode(memory)).into_bytes()
   })
+
+  outcome else panic("an update that succeeds has made the change")
 }
 
 fn decode_memory(saved: [u8]) -> Memory {
@@ -339,7 +348,7 @@ fn refuse(message: Str) -> never { fail error.other("{system.unquoted_line(messa
 
 fn take_in_file(path: Path, name: Str, memory: Memory) -> Intake fails Unread {
   claim if succeeds {
-    result.file == name and result.supplier == suppliers.name_from(name)
+    result.file == name and result.supplier == suppliers.sender_of(name, memory.names)
   }
 
   claim if fails unread { unread.file == name }

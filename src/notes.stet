@@ -17,8 +17,9 @@ pub data Note { text: Text, cells: List<Text> }
 // included.
 pub data Warnings { retail: Set<Text> = Set(), vat: Set<Text> = Set() }
 
-// A file's name counts as a note.
-pub fn warnings_in(file: Str, supplier: Str, all: [Note]) -> Warnings {
+// A file's name counts as a note. `own_name` is that name without its dates and versions. A name
+// that the buyer gave wouldn't do, since it leaves out words that can make a warning new.
+pub fn warnings_in(file: Str, own_name: Str, all: [Note]) -> Warnings {
   // No warning is left out.
   claim if headings.speaks_of_retail(file) {
     not result.retail.is_empty()
@@ -34,12 +35,12 @@ pub fn warnings_in(file: Str, supplier: Str, all: [Note]) -> Warnings {
     }
   }
 
-  // The supplier's part of the name stays the same from one file to the next.
+  // Its own name stays the same from one month to the next.
   var found = Warnings {}
   if headings.speaks_of_retail(file) {
-    found.retail.add(wording(if headings.speaks_of_retail(supplier) { supplier } else { file }))
+    found.retail.add(wording(if headings.speaks_of_retail(own_name) { own_name } else { file }))
   } else if says_vat_is_included(file) {
-    found.vat.add(wording(if says_vat_is_included(supplier) { supplier } else { file }))
+    found.vat.add(wording(if says_vat_is_included(own_name) { own_name } else { file }))
   }
 
   for note in all {
