@@ -85,13 +85,19 @@ pub fn Corrections.terms_for(self, kind: Kind, keys: [Text]) -> Terms? {
 
 // Returns false if nothing was remembered.
 pub fn Memory.forget(edit self, supplier: Str) -> Bool {
-  // It drops that supplier's corrections, and no other's.
-  claim result == (old @suppliers).has(supplier) and not @suppliers.has(supplier)
+  // It drops that supplier's name and corrections, and no other's.
+  claim result == ((old @suppliers).has(supplier) or (old @names).has(supplier))
+  claim not @suppliers.has(supplier)
+  claim every name: Text {
+    @names.has(name) == (name != supplier and (old @names).has(name))
+  }
+
   claim every other: Text {
     other == supplier or @suppliers.get(other) == (old @suppliers).get(other)
   }
 
-  @suppliers.swap_remove(supplier) is not none
+  was_named = @names.swap_remove(supplier)
+  @suppliers.swap_remove(supplier) is not none or was_named
 }
 
 // A choice among other columns, or under other warnings, is kept, since a supplier may send files

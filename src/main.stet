@@ -26,7 +26,8 @@ type Command =
   | import_folder(folder: cli.File, out: cli.File)
   | correct(file: cli.File, Correction)  // say how to read FILE, and its supplier's later files
   | give_terms(file: cli.File, TermOptions)  // say what you really pay for this kind of file
-  | forget(supplier: Text)  // drop the corrections and terms for a supplier, named as in prices.csv
+  | name_supplier(name: Text)  // say that files whose names start with NAME are from NAME
+  | forget(supplier: Text)  // drop a supplier's name, corrections and terms, named as in prices.csv
 
 data Correction {
   code: Text?,  // a COLUMN is a heading, or a number from 1
@@ -45,7 +46,9 @@ data TermOptions {
   vat: Text?,       // prices include VAT at X percent
 }
 
-Command is cli.Cli { import_folder as "import", give_terms as "terms" }
+Command is cli.Cli {
+  import_folder as "import", give_terms as "terms", name_supplier as "supplier"
+}
 
 TermOptions is cli.Cli {
   per as "--per X", discount as "--discount X", vat as "--vat X"
@@ -68,7 +71,7 @@ const has_questions: u8 = 1
 const failed: u8 = 2
 
 // Only these commands change what's remembered.
-claim never uses change_memory except [correct, give_terms, forget]
+claim never uses change_memory except [correct, give_terms, name_supplier, forget]
 
 // Nothing else writes to a file.
 claim never uses files except [files.read, save_results, change_memory]
@@ -84,6 +87,7 @@ fn run(command: Command) -> u8 {
     :import_folder(folder, out) => import_folder(folder, out.path())
     :correct(file, correction) => correct(file, correction)
     :give_terms(file, options) => give_terms(file, options)
+    :name_supplier(name) => name_supplier(name)
     :forget(supplier) => forget(supplier)
   }
 }
@@ -266,6 +270,12 @@ fn give_terms(file: cli.File, options: TermOptions) -> u8 {
   }))
 }
 
+fn name_supplier(typed: Str) -> u8 {
+  name = suppliers.given_name(typed) else refuse("a supplier's name needs at least one word")
+  change_memory((edit memory) => memory.add_name(name))
+  confirm(name)
+}
+
 fn take_in_named(file: cli.File, memory: Memory) -> Intake {
   take_in_file(file.path(), base_name(file.text()), memory) catch unread {
     refuse("{unread.file} wasn't read, because {unread.reason}")
@@ -302,9 +312,13 @@ fn Correction.answers(self) -> List<Answer> {
 
 fn forget(supplier: Str) -> u8 {
   change_memory((edit memory) => {
-    if not memory.forget(unicode.lower(supplier)) {
-      refuse("nothing is remembered for \"{supplier}\"")
+    name = if suppliers.given_name(supplier) is some(given) and memory.names.has(given) {
+      given
+    } else {
+      unicode.lower(supplier)
     }
+
+    if not memory.forget(name) { refuse("nothing is remembered for \"{supplier}\"") }
   })
 
   Console.print("Forgot the corrections for {supplier}.")

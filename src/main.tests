@@ -127,6 +127,7 @@ test "a correction that makes no sense is refused whole" with scenarios {
       "x.csv wasn't read, because it couldn't be opened: no such file or folder",
     ),
     ("forget acme", `nothing is remembered for "acme"`),
+    ("supplier _", "a supplier's name needs at least one word"),
   )
   with_tool(() => {
     expect run_command(command) == CommandResult { exit_code: 2, stderr: "pricelist: {message}\n" }
@@ -137,8 +138,14 @@ test "a correction that makes no sense is refused whole" with scenarios {
 test "damaged corrections are neither ignored nor overwritten" with scenarios {
   with_tool(() => {
     write_file(memory_file, "oops")
-    result =
-      run_command(each("import in out", "correct in/acme.csv --decimal comma", "terms in/acme.csv"))
+    result = run_command(
+      each(
+        "import in out",
+        "correct in/acme.csv --decimal comma",
+        "terms in/acme.csv",
+        "supplier acme",
+      )
+    )
     expect result.exit_code == 2 and result.stderr.contains("corrections.json is damaged")
     expect read_file(memory_file) == "oops" and read_file("out/prices.csv") is none
   })
@@ -777,5 +784,113 @@ test "terms in pence release a file, and don't reach one that has lost its note"
       "1. Nash Feb 2027.csv: {terms_question}",
     ]
     expect costs_from("nash") == ["0.3041", "0.395", "1.0938", "1.5191"]
+  })
+}
+
+fn remembered(supplier: Str) -> CommandResult {
+  CommandResult { stdout: "Remembered for {supplier}. Run the import again to use it.\n" }
+}
+
+fn write_items(path: Str, items: Str) { write_file(path, "Code,Description,Price\n{items}\n") }
+
+test "a given name keeps a supplier's files together, until it's forgotten" with scenarios {
+  with_tool(() => {
+    write_items("new/Tarn Jan 2027.csv", "T1,Beans,4.50\nT7,Salt,1.00")
+    expect run_command("terms 'new/Tarn Jan 2027.csv' --discount 10") == remembered("tarn")
+    expect run_command("supplier Tarn") == remembered("tarn")
+
+    write_items("new/2027-03 TARN_offers.csv", "T3,Corn,2.00")
+    write_items("new/North Tarn.csv", "T1,Beans,5.00")
+    write_items("new/Tarn 04-2027.csv", "T1,Beans,4.50")
+    write_items("new/Tarn Feb 2027 revised.csv", "T2,Peas,3.00")
+    write_items("new/Tarnside.csv", "T1,Beans,6.00")
+    result = run_command("import new out")
+    expect result.exit_code == 0
+    expect result.stdout.lines() == [
+      "2027-03 TARN_offers.csv: 1 imported, 0 set aside",
+      usual_columns,
+      "  terms: T3 at 2.00, less 10%, costs 1.80",
+      "North Tarn.csv: 1 imported, 0 set aside",
+      usual_columns,
+      "Tarn 04-2027.csv: 1 imported, 0 set aside",
+      usual_columns,
+      "  terms: T1 at 4.50, less 10%, costs 4.05",
+      "Tarn Feb 2027 revised.csv: 1 imported, 0 set aside",
+      usual_columns,
+      "  terms: T2 at 3.00, less 10%, costs 2.70",
+      "Tarn Jan 2027.csv: 1 imported, 1 set aside",
+      usual_columns,
+      "  terms: T7 at 1.00, less 10%, costs 0.90",
+      "Tarnside.csv: 1 imported, 0 set aside",
+      usual_columns,
+      "",
+      "There are no questions.",
+    ]
+    expect costs_from("tarn") == ["1.80", "4.05", "2.70", "0.90"]
+
+    expect run_command("supplier Tarn-Hill") == remembered("tarn hill")
+    write_items("new/Tarn Hill offers.csv", "H1,Rice,7.25")
+    expect run_command("correct 'new/Tarn Hill offers.csv' --decimal point")
+      == remembered("tarn hill")
+
+    expect run_command("forget tarn")
+      == CommandResult { stdout: "Forgot the corrections for tarn.\n" }
+    expect run_command("terms 'new/Tarn Feb 2027 revised.csv' --discount 5")
+      == remembered("tarn feb 2027 revised")
+    expect run_command("import new out").exit_code == 0
+    expect costs_from("tarn") == ["4.50", "1.00"] and costs_from("tarn hill") == ["7.25"]
+  })
+}
+
+test "a name can be given twice, and forgotten when it's all there is" with scenarios {
+  forget = "forget {each("J.Smith", "'j smith'")}"
+  with_tool(() => {
+    for _ in 0..2 {
+      expect run_command("supplier J.Smith") == remembered("j smith")
+    }
+
+    expect run_command(forget).exit_code == 0
+    expect run_command(forget).exit_code == 2
+  })
+}
+
+test "a file that a name takes still waits if it warns of VAT" with scenarios {
+  with_tool(() => {
+    write_items("new/Quay.csv", "Q1,Beans,5.00")
+    write_items("new/Quay inc VAT.csv", "Q2,Peas,6.00")
+    expect run_command("supplier Quay") == remembered("quay")
+    expect run_command("correct new/Quay.csv --cost Price") == remembered("quay")
+    expect run_command("terms new/Quay.csv --discount 10") == remembered("quay")
+    expect run_command("import new out").stdout.contains("VAT.csv: Which column is the cost?")
+
+    expect run_command("correct 'new/Quay inc VAT.csv' --cost Price") == remembered("quay")
+    expect run_command("import new out").stdout.contains("VAT.csv: {terms_question}")
+
+    expect run_command("terms 'new/Quay inc VAT.csv' --vat 20") == remembered("quay")
+    expect run_command("import new out").exit_code == 0 and costs_from("quay") == ["5.00", "4.50"]
+  })
+}
+
+test "what a name hides is back once the name is forgotten" with scenarios {
+  with_tool(() => {
+    write_items("new/Tarn offers.csv", "T1,Beans,5.00")
+    expect run_command("terms 'new/Tarn offers.csv' --discount 10") == remembered("tarn offers")
+    expect run_command("supplier Tarn") == remembered("tarn")
+    expect run_command("import new out").exit_code == 0 and costs_from("tarn") == ["5.00"]
+    expect run_command("forget Tarn").exit_code == 0
+    expect run_command("import new out").exit_code == 0 and costs_from("tarn offers") == ["4.50"]
+  })
+}
+
+test "a name that comes or goes during a command can't split its supplier" with scenarios {
+  set_time_limit(120s)
+  (first, second) = each(
+    ("correct acme-hill-offers.csv --decimal point", "supplier acme-hill"),
+    ("terms acme-hill-offers.csv --discount 5", "forget acme"),
+  )
+  with_tool(() => {
+    write_items("acme-hill-offers.csv", "A1,Beans,4.50")
+    expect run_command("supplier acme").exit_code == 0
+    check_concurrent(first, second)
   })
 }

@@ -65,3 +65,4 @@ expect_text out 'pipe: not read'
 
 expect_exit 0 "$PROGRAM" --help
 expect_text out usage
+expect_text out 'supplier NAME'
