@@ -23,6 +23,8 @@ pub type Memory {
   pub readonly suppliers: Map<Text, Corrections> = Map(),
   pub readonly names: Set<Text> = Set(),  // These are the names that she has given.
 }
+  // **Nothing else gives or drops a name.**
+  claim every method except [add_name, forget] { identical(@names, old @names) }
 
 pub Memory is Json { is_saved = true }
 
@@ -34,7 +36,16 @@ pub fn Memory.about(self, supplier: Str) -> Corrections {
   @suppliers.get(supplier) else Corrections {}
 }
 
-pub fn Memory.add_name(edit self, name: Str) { @names.add(name) }
+pub fn Memory.add_name(edit self, name: Str) {
+  // Giving a name adds just that one, and changes nobody's corrections or terms.
+  claim every other: Text {
+    @names.has(other) == (other == name or (old @names).has(other))
+  }
+
+  claim identical(@suppliers, old @suppliers)
+
+  @names.add(name)
+}
 
 pub fn Memory.correct(edit self, supplier: Str, choices: [Choice], decimal_mark: Mark?) {
   // A correction never reaches another supplier.

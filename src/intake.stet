@@ -55,8 +55,9 @@ pub fn take_in(file: Str, contents: [u8], memory: Memory = Memory.empty()) -> In
   }
 
   // **A file is read with its own supplier's corrections, and no other's.**
-  claim before interpret(_, _, supplier, read, known) {
+  claim before interpret(_, own_name, supplier, read, known) {
     supplier == suppliers.sender_of(file, memory.names)
+      and own_name == suppliers.name_from(file)
       and known == (memory.suppliers.get(supplier) else Corrections {})
       and read.lines == lines.decode(contents)
   }

@@ -72,6 +72,7 @@ const failed: u8 = 2
 
 // Only these commands change what's remembered.
 claim never uses change_memory except [correct, give_terms, name_supplier, forget]
+claim never uses Memory.add_name except [name_supplier]
 
 // Nothing else writes to a file.
 claim never uses files except [files.read, save_results, change_memory]
@@ -271,6 +272,10 @@ fn give_terms(file: cli.File, options: TermOptions) -> u8 {
 }
 
 fn name_supplier(typed: Str) -> u8 {
+  // **What's saved is the name that she typed,** so one with no words saves nothing.
+  claim before change_memory(_) { suppliers.given_name(typed) is not none }
+  claim before Memory.add_name(_, name) { suppliers.given_name(typed) == name }
+
   name = suppliers.given_name(typed) else refuse("a supplier's name needs at least one word")
   change_memory((edit memory) => memory.add_name(name))
   confirm(name)

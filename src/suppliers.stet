@@ -16,20 +16,76 @@ pub fn given_name(typed: Str) -> Text? {
 
 // The longest of the `given` names that the file's name starts with, or else the one in it.
 pub fn sender_of(file_name: Str, given: Set<Text>) -> Text {
+  // **No given name takes a file whose own name gives no supplier,** or stops any other.
+  claim succeeds == (name_from(file_name) succeeds)
+
+  // **Until she gives a name, a file has the supplier that's in its own.**
+  claim if succeeds and given.is_empty() { result == name_from(file_name) }
+
+  // **A file is from the longest given name that it starts with,** or from its own if there's none.
+  claim if succeeds
+      and words_in(file_name) returns words
+      and leading_date_size(words, file_name) returns skipped {
+    if any size in 1..=words.size { starts_with_given(words, skipped, size, given) } {
+      given.has(result) and any size in 1..=words.size {
+        starts_with_name(words, skipped, size, result) and every more in size + 1..=words.size {
+          not starts_with_given(words, skipped, more, given)
+        }
+      }
+    } else {
+      result == name_from(file_name)
+    }
+  }
+
+  // **A file never goes to a name that isn't in its own,** with nothing but a date before it.
+  claim if succeeds and words_in(file_name) returns words {
+    result == name_from(file_name) or any start in 0..=words.size {
+      (every word in words[..start] { may_be_dropped(word) })
+        and any end in start..=words.size { result == words[start..end].join(" ") }
+    }
+  }
+
   own_name = name_from(file_name)
   words = words_in(file_name)
   date_size = leading_date_size(words, file_name)
   for size in reverse 1..=words.size {
-    // What looks like a date isn't skipped if it's just a part of the name, as in "May 21 Foods".
-    for start in [date_size, 0] {
-      if date_size < start + size <= words.size {
-        name = words[start..start + size].join(" ")
-        if given.has(name) { return name }
-      }
+    invariant every more in size + 1..=words.size {
+      not starts_with_given(words, date_size, more, given)
     }
+
+    if given_at_start(words, date_size, size, given) is some(name) { return name }
   }
 
   own_name
+}
+
+// The given name of `size` words that these start with. What looks like a date is skipped, unless
+// it's just a part of the name, as in "May 21 Foods".
+fn given_at_start(words: [Text], date_size: Size, size: Size, given: Set<Text>) -> Text? {
+  require 0 < size <= words.size
+  claim if result is some(name) {
+    given.has(name) and starts_with_name(words, date_size, size, name)
+  } else {
+    not starts_with_given(words, date_size, size, given)
+  }
+
+  if date_size + size <= words.size {
+    name = words[date_size..date_size + size].join(" ")
+    if given.has(name) { return name }
+  }
+
+  name = words[..size].join(" ")
+  if size > date_size and given.has(name) { name } else { none }
+}
+
+// Whether `name` is the `size` words after the date, or the first `size` if those go on past it.
+spec fn starts_with_name(words: [Text], date_size: Size, size: Int, name: Text) -> Bool {
+  (0 < size <= words.size - date_size and name == words[date_size..date_size + size].join(" "))
+    or (date_size < size <= words.size and name == words[..size].join(" "))
+}
+
+spec fn starts_with_given(words: [Text], date_size: Size, size: Int, given: Set<Text>) -> Bool {
+  any name in given { starts_with_name(words, date_size, size, name) }
 }
 
 // Drops the extension, a date at the start, and dates and words such as "prices" at the end. It
