@@ -24,3 +24,10 @@ grep -qF 'big,A199999,"Item 199999, large",12 x 400g,20.99,' list/prices.csv
 "$PROGRAM" import in list > summary
 grep -qF 'big.csv: 199800 imported, 201 set aside' summary
 grep -qF 'big,A199999,"Item 199999, large",12 x 400g,0.0383,' list/prices.csv
+
+# Under a name that she has given, a file with more words in its own has those terms too.
+mv in/big.csv 'in/big offers.csv'
+"$PROGRAM" supplier Big > /dev/null
+"$PROGRAM" import in list > summary
+grep -qF 'big offers.csv: 199800 imported, 201 set aside' summary
+grep -qF 'big,A199999,"Item 199999, large",12 x 400g,0.0383,' list/prices.csv
