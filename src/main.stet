@@ -276,6 +276,9 @@ fn name_supplier(typed: Str) -> u8 {
   claim before change_memory(_) { suppliers.given_name(typed) is not none }
   claim before Memory.add_name(_, name) { suppliers.given_name(typed) == name }
 
+  // It changes nobody's corrections or terms.
+  claim Memory.correct never called and Memory.set_terms never called and Memory.forget never called
+
   name = suppliers.given_name(typed) else refuse("a supplier's name needs at least one word")
   change_memory((edit memory) => memory.add_name(name))
   confirm(name)
