@@ -38,10 +38,25 @@ are in `~/.local/share/pricelist/corrections.json`, or under `$XDG_DATA_HOME` if
 
 A name that has only dates, versions, copy numbers and words for a price list, such as
 `Price list (1).csv`, doesn't say who sent the file. It's set aside, and can't be corrected, until you
-put the supplier's name in it. Any other name that two suppliers share, such as `export.csv` or
-`Copy of prices.csv`, is taken for one supplier, so you have to rename those yourself.
+put the supplier's name in it, whatever names you've given. Any other name that two suppliers share,
+such as `export.csv` or `Copy of prices.csv`, is taken for one supplier, so you have to rename those
+yourself.
 
 It exits with 0 if there are no questions, 1 if there are some, and 2 if it couldn't do the job.
+
+## Keeping a supplier's files together
+Other words in a file's name make another supplier, as in `Tarn offers.csv`, until you give the name:
+
+    pricelist supplier Tarn
+
+From then on, a file whose name starts with those words, after any date, is from `tarn`, whatever
+follows. It has their corrections and terms, and its items are compared with theirs for repeats. The
+supplier needn't have sent a file yet.
+
+The name is put in lower case and split into words as a file's is, but nothing is dropped, so
+`Tarn-Hill` is `tarn hill`. Words match whole, so `tarn` takes `TARN_offers.csv`, but not
+`Tarnside.csv` or `North Tarn.csv`. If two of your names match, the longer wins. `forget` drops the name
+with that supplier's corrections and terms.
 
 ## What you really pay
 If a supplier's prices aren't what you pay for one item, give your terms for one of their files:
@@ -97,7 +112,12 @@ Each of these can put a wrong cost in the list, with no question.
   `inkl. MwSt`.
 - **Terms outlast a change that no note or heading shows.** If a supplier moves from pence to pounds,
   or starts to take off your discount, under the same heading and notes, your old terms still apply.
-- **Words in a name make another supplier.** `Quay inc VAT.csv` has none of the terms for `Quay.csv`.
+- **Words in a name make another supplier,** until you give the name. Before `supplier Quay`,
+  `Quay inc VAT.csv` has none of the terms for `Quay.csv`. Even after it, nor has a file that doesn't
+  start with that whole word, such as `New Quay.csv`, `Quay2027.csv`, `Quay(1).csv` or
+  `04-2027 Quay.csv`, whose date isn't in a form that's skipped.
+- **A name that you give takes every file that starts with it.** `tarn` takes `Tarn Hill.csv` too, until
+  you give `tarn hill`. Meanwhile, what you'd saved for `tarn hill` is kept, but isn't used.
 - **A figure that a comma split** can go unnoticed in a row that also lacks its last cell, so that an
   unquoted discount of `12,5` is 12, and a per of `1,000` is 1.
 - **Whole numbers under an unknown heading** aren't a rival to a price with decimals. With `Price` 6.50
@@ -107,7 +127,8 @@ Each of these can put a wrong cost in the list, with no question.
 - **A row's own words,** as `RRP` in a `Type` column, aren't noticed, and nor is a second table whose
   headings are all in unknown words. Those rows are imported as items, as is `Carriage,,7.50`.
 - **A number from 1 to 31 just before a month and year is the day,** so `Depot 6 Jan 2027` is `depot`,
-  and shares its answers with `Depot 7 Jan 2027`. Write `Depot 6 2027-01`.
+  and shares its answers with `Depot 7 Jan 2027`. Write `Depot 6 2027-01`, or give the name `depot 6`,
+  which then takes any file from `depot` that's dated the 6th in that way too.
 
 These two hold a file back needlessly.
 - **"In pence" counts whatever it's said of.** `Deposit in pence` in a note stops every cost. Edit the
@@ -161,9 +182,14 @@ found, so telling items from notes, headings and second tables is only tested.
   saving and loading the JSON.
 - **Names.** A name that gives no supplier imports nothing and saves nothing. One with only words such
   as `prices`, `jan`, `2027` and `v2` gives none. Only such words, numbers of one or two digits, and
-  parts of a date such as `6th`, `Jan27` and `Q1` are dropped from any other. Splitting a name into
-  words, which words those are, which of them make a date, and refusing other forms such as `6-1-27`
-  are only tested.
+  parts of a date such as `6th`, `Jan27` and `Q1` are dropped from any other, unless it starts with a
+  name that you gave. Splitting a name into words, which words those are, which of them make a date,
+  and refusing other forms such as `6-1-27` are only tested.
+- **Names that you give.** `import`, `correct` and `terms` find a file's supplier by one rule, from the
+  names that are saved. It's the longest of them that the file's words start with, after the date that
+  was found or running past it. If there's none, the supplier is what it would be with no names given.
+  Only `supplier` adds a name, and that changes no corrections or terms. Forgetting one drops no other.
+  Splitting what you typed into words, for `supplier` and for `forget`, is only tested.
 - **Your suppliers' files.** An import saves nothing but its three files, and those only after OUT was
   found to be outside the suppliers' folder. Refusing a link in OUT, or one that may lead there, is only
   tested.
