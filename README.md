@@ -138,58 +138,65 @@ These two hold a file back needlessly.
 
 ## What's proved
 The proofs start from a file's cells, once they're split and their spaces are tidied, and end at the
-cells that are given to the CSV writer. They cover runs that don't crash. They take the table as it was
-found, so telling items from notes, headings and second tables is only tested.
+cells that are given to the CSV writer. They cover runs that don't crash.
 
-- **The cost column.** It's never settled while even one row of the table has a price, with decimals
-  or a currency, in another column, unless that column's whole heading names something else or you've
-  chosen between those two before. Unless you chose it, the cost's heading reads as a cost or a plain
-  price, and has no word for retail. Which cells read as prices, what headings mean, rivals such as
-  `4.20/kg`, `4.20*` and whole numbers are only tested.
-- **Notes.** If a file's name, a note or the cost's heading was found to say pence or cents, a price
-  comes through only under `--pence`, divided by 100. A file with a retail or VAT warning is settled
-  only if, for each warning, you chose that column in a file that had it, or else it's about retail,
-  and the cost is headed as yours beside a retail column. An answer records just its own file's
-  warnings. Finding the notes, what their words mean, and which two are the same note are only tested.
+The rules below all rely on these jobs, which are only tested:
+- telling items from notes, headings and second tables
+- understanding the words of a heading, a note or a file's name, and which cells are prices
+- understanding what you type, such as a column, a figure or a name
+- saving what you've said, and loading it again
+
+The rules:
+- **The cost column.** If even one row has a price in another column, with decimals or a currency,
+  you're asked, unless that column's whole heading names something else, or you've chosen between the
+  two before. Noticing rivals such as `4.20/kg`, `4.20*` and whole numbers is only tested. A column that
+  you didn't choose is the cost only if its heading was read as a cost or a plain price, and has no word
+  for retail. A heading can be misread, as `Net quantity` is (see REVIEWS.md).
+- **Pence.** If a file's name, a note or the cost's heading was found to say pence or cents, a price
+  comes through only under `--pence`, divided by 100.
+- **Retail and VAT warnings.** A file that was found to have one waits until you've chosen its cost
+  column in a file with the same warning. A retail warning is excused if the cost is headed as yours,
+  beside a retail column. An answer covers just its own file's warnings. Telling whether two warnings
+  are the same is only tested.
 - **Doubts.** Nothing is imported from a file whose columns are in doubt. Such a file raises a question,
   as does one that wasn't read, and the import then doesn't exit with 0. The questions' words and
-  commands, and the questions about rows, are only tested.
+  commands, and the questions about rows and terms, are only tested.
 - **An item.** Its code, description, pack size, barcode and price are from its own row, in the columns
   that were settled. Its currency is only tested.
 - **Its quoted price.** That's exactly what the cell's digits say, rounded half up to four
   places. So `4.50` and `4,50` are never 450, whatever mark is remembered. A cell with two readings,
   such as `1,250`, is read only by the mark that you gave. In a comma-separated file, neither half of
-  an unquoted `0,45` is taken, unless you said that the supplier uses points. Other splits, cells that
-  a stray separator moved, a comma that was lost, ignoring a mark that the file contradicts, and
-  refusing signs, units and `450p` are only tested.
+  an unquoted `0,45` is taken, unless you said that the supplier uses points. The other checks on a
+  price are only tested: those for other splits, moved cells, a lost comma, a mark that the file
+  contradicts, signs, units and `450p`.
 - **Its cost.** That's above zero, and is the quoted price with exactly the terms that are saved for
   that supplier and kind of file, each applied once, and rounded once. A figure from a column is from
   the item's own row. If the supplier has no terms, it's as quoted. If they have some, but none for
   this kind, nothing comes through. Giving terms changes no other kind's or supplier's, and correcting
-  a column changes none. Reading a figure from a cell or from your command, finding the column that
-  you named, saving terms under that file's kind, the question about terms and the words under
-  `Terms` are only tested.
+  a column changes none. Reading a figure from a cell, saving terms under the right kind, and the words
+  under `Terms` are only tested.
 - **Repeats.** No supplier, code and pack size is in the list twice. Of the rows that would otherwise
   come through, the first does if they agree on the cost and currency, and none does if they don't.
+  Codes and packs have to be spelled alike, so `12x400g`, `12 x 400g` and no pack are three items.
 - **The tables.** Each file in the folder that isn't hidden is read or reported. Each line that isn't
   blank, in a file that's read, is in exactly one row. That row goes to `prices.csv` once, with
   exactly its cost under `Cost` and its price under `Quoted`, or else to `set-aside.csv` with a reason.
-  Python's part in that is checked on every call, and a file is refused if its rows don't add up.
-- **Corrections.** A file is read with what's saved for the supplier that its name gives, and with
-  nothing else. Correcting or forgetting one supplier changes no other's, and an import changes none.
-  A remembered column is used only if every candidate now was a candidate then, and a file isn't
-  settled against a choice that applies. Finding the column that you named is only tested, and so is
-  saving and loading the JSON.
-- **Names.** A name that gives no supplier imports nothing and saves nothing. One with only words such
-  as `prices`, `jan`, `2027` and `v2` gives none. Only such words, numbers of one or two digits, and
-  parts of a date such as `6th`, `Jan27` and `Q1` are dropped from any other, unless it starts with a
-  name that you gave. Splitting a name into words, which words those are, which of them make a date,
-  and refusing other forms such as `6-1-27` are only tested.
-- **Names that you give.** `import`, `correct` and `terms` find a file's supplier by one rule, from the
-  names that are saved. It's the longest of them that the file's words start with, after the date that
-  was found or running past it. If there's none, the supplier is what it would be with no names given.
-  Only `supplier` adds a name, and that changes no corrections or terms. Forgetting one drops no other.
-  Splitting what you typed into words, for `supplier` and for `forget`, is only tested.
+  That Python left no line out is checked on every call, and the file is refused if it did.
+- **Corrections.** A file is read with what's saved for its own supplier, and no other. Correcting or
+  forgetting one supplier changes no other's corrections, and an import changes none. A column that you
+  chose is used again only if the file has no new candidate. That each file keeps the answer that you
+  gave for it isn't proved, and an answer for one of a supplier's files can replace your answer for
+  another (see REVIEWS.md).
+- **Files' names.** A file whose name has only words such as `prices`, `jan`, `2027` and `v2` has no
+  supplier. Nothing is imported from a file with no supplier, or saved for it. Refusing other dates,
+  such as `6-1-27`, is only tested. Unless you've given a name that matches, the supplier is the file's
+  name with nothing dropped but its extension, such words, numbers of one or two digits, and parts of a
+  date such as `6th`, `Jan27` and `Q1`.
+- **Names that you give.** `import`, `correct` and `terms` find a file's supplier by one rule. It's the
+  longest of your names that the file's name starts with. A date at the start is skipped, unless it's
+  just the first part of your name, as in `May 21 Foods`. If none matches, the supplier is what it would
+  be with no names given. Only `supplier` adds a name, and that changes no saved corrections or terms,
+  though a file that the name takes stops using its old supplier's. Forgetting a name drops no other.
 - **Your suppliers' files.** An import saves nothing but its three files, and those only after OUT was
   found to be outside the suppliers' folder. Refusing a link in OUT, or one that may lead there, is only
   tested.
